@@ -1,0 +1,3 @@
+# resample
+
+Bootstrap and jackknife resampling: standard errors and confidence intervals for any statistic.
