@@ -1,0 +1,29 @@
+// How the records are divided into the units that are drawn or left out.
+
+part of resample
+
+// A copy of the records, and the units in which they're resampled.
+pub type Design<T: Copy> { pub readonly records: List<T> }
+
+// For independent records. Each is a unit of its own.
+pub fn singly<T: Copy>(records: [T]) -> Design<T> fails Problem {
+  if records.size < 2 { fail :too_few_units(records.size) }
+  Design { records: copy records }
+}
+
+// The number of different units that can be drawn or left out.
+pub fn Design.unit_count(self) -> Int { @records.size }
+
+// Returns the records that aren't in a unit, in their original order. Units count from 0.
+pub fn Design.without(self, unit: Int) -> List<T> {
+  require 0 <= unit < @unit_count()
+
+  @records[..unit] + @records[unit + 1..]
+}
+
+// Returns the statistic of the original records.
+fn Design.estimate<T: Copy, E>(self, statistic: fn([T]) -> F64 fails E) -> F64 fails Problem | E {
+  estimate = statistic(@records)
+  if not estimate.is_finite() { fail Problem.estimate_not_finite }
+  estimate
+}

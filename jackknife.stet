@@ -1,0 +1,36 @@
+// The jackknife, which recomputes a statistic with each unit left out in turn.
+
+part of resample
+
+pub type Jackknife {
+  // The statistic of the original records.
+  pub readonly estimate: F64,
+  // The statistic without each unit, in the order of the units.
+  pub readonly replicates: List<F64>,
+  pub readonly standard_error: F64,
+  // How far the estimate tends to be above the truth. Subtract it to correct the estimate.
+  pub readonly bias: F64,
+}
+
+// Evaluates the statistic once on the original records, and once without each unit. The results are
+// unreliable for a statistic that isn't smooth, such as a median.
+pub fn Design.jackknife<T: Copy, E>(self, statistic: fn([T]) -> F64 fails E) -> Jackknife
+    fails Problem | E {
+  estimate = @estimate(statistic)
+
+  var replicates = List<F64>()
+  for unit in 0..@unit_count() {
+    replicate = statistic(@without(unit))
+    if not replicate.is_finite() { fail Problem.replicate_not_finite(unit) }
+    replicates.push(replicate)
+  }
+
+  // The replicates share most of their records, so they vary far less than new samples would.
+  inflation = F64(@unit_count()) - 1.0
+  Jackknife {
+    estimate,
+    standard_error: moments.root_mean_square_deviation(replicates) * inflation.sqrt(),
+    bias: moments.mean_excess(replicates, estimate) * inflation,
+    replicates,
+  }
+}

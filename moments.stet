@@ -1,0 +1,50 @@
+// Summaries of a list of finite numbers, which stay accurate however large, small or close together
+// the numbers are.
+
+import math
+
+// Returns how far the mean of the values is above the baseline.
+pub fn mean_excess(values: [F64], baseline: F64) -> F64 {
+  require not values.is_empty()
+
+  // The mean itself is never rounded, since the excess may be far smaller than it is.
+  weight = 1.0 / F64(values.size)
+  var total = math.ExactSum.new()
+  for value in values {
+    total.add_product(value, weight)
+    total.add_product(-baseline, weight)
+  }
+
+  total.value()
+}
+
+// Returns the standard deviation whose divisor is the number of values. It's exactly 0 if they're
+// all equal.
+pub fn root_mean_square_deviation(values: [F64]) -> F64 {
+  require not values.is_empty()
+
+  deviations = Deviations.of(values)
+  deviations.mean_power(2).sqrt().ldexp(deviations.exponent)
+}
+
+// Each value's distance from the mean, in units of 2^exponent. The unit is close to the largest
+// value, so that their powers neither overflow nor vanish.
+type Deviations { scaled: List<F64>, exponent: Int }
+
+fn Deviations.of(values: [F64]) -> Deviations {
+  require not values.is_empty()
+
+  var largest = 0.0
+  for value in values { largest = max(largest, value.abs()) }
+  (_, exponent) = largest.frexp()
+
+  // Measuring from one of the values first keeps the digits in which they differ.
+  origin = values[0].ldexp(-exponent)
+  offsets = values.map(value => value.ldexp(-exponent) - origin)
+  mean = mean_excess(offsets, 0.0)
+  Deviations { scaled: offsets.map(offset => offset - mean), exponent }
+}
+
+fn Deviations.mean_power(self, power: Int) -> F64 {
+  math.exact_sum(@scaled.map(deviation => deviation.powi(power))) / F64(@scaled.size)
+}

@@ -1,0 +1,59 @@
+import resample
+import ./helpers { fingerprint, mean, numbered, plug_in_variance, spatial_scores }
+
+test "the replicates are what deleting each record by hand gives" {
+  records = numbered(each(2..12))
+  jackknife = resample.singly(records).jackknife(fingerprint)
+  expect jackknife.estimate == fingerprint(records)
+  expect jackknife.replicates
+    == records.map(deleted => fingerprint(records.filter(record => record != deleted)))
+}
+
+test "a mean gets its textbook standard error, and no bias" {
+  jackknife = resample.singly(spatial_scores).jackknife(mean)
+  expect jackknife.standard_error.is_near((plug_in_variance(spatial_scores) / 25.0).sqrt(), 1e-12)
+  expect jackknife.bias.is_near(0.0, 1e-12)
+}
+
+test "removing the bias from the plug-in variance gives the unbiased one" {
+  jackknife = resample.singly(spatial_scores).jackknife(plug_in_variance)
+  expect (jackknife.estimate - jackknife.bias).is_near(jackknife.estimate * 26.0 / 25.0, 1e-10)
+}
+
+test "the jackknife evaluates the statistic once for each unit, and once for the estimate" {
+  var evaluations = 0
+  _ = resample.singly(spatial_scores).jackknife(sample => {
+    evaluations += 1
+    mean(sample)
+  })
+
+  expect evaluations == 27
+}
+
+test "records may borrow their text" {
+  words = "a bb cccccc".words().list()
+  jackknife = resample.singly(words).jackknife(sample => F64(sample.sum(word => word.size)))
+  expect jackknife.replicates == [8.0, 7.0, 3.0]
+}
+
+test "fewer than two records are refused" {
+  count = each(0, 1)
+  expect resample.singly(numbered(count)) fails :too_few_units(found) and found == count
+}
+
+test "a statistic that isn't finite is reported, with the unit that was left out" {
+  design = resample.singly([0.0, 0.0, 5.0])
+  expect design.jackknife(_ => each(F64.nan(), F64.infinity())) fails :estimate_not_finite
+  expect design.jackknife(sample => 1.0 / mean(sample)) fails :replicate_not_finite(2)
+}
+
+data TooShort {}
+
+test "a statistic's own failure reaches the caller of the jackknife" {
+  design = resample.singly([1, 2, 3])
+  expect design.jackknife(sample => if sample.size < 3 {
+    fail TooShort {}
+  } else {
+    1.0
+  }) fails TooShort {}
+}
