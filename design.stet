@@ -14,6 +14,11 @@ pub fn singly<T: Copy>(records: [T]) -> Design<T> fails Problem {
 // The number of different units that can be drawn or left out.
 pub fn Design.unit_count(self) -> Int { @records.size }
 
+// Returns one resample, whose units are drawn with replacement.
+pub fn Design.draw(self, edit rng: random.Rng) -> List<T> {
+  List.filled_by(@records.size, _ => @records[rng.below(@records.size)])
+}
+
 // Returns the records that aren't in a unit, in their original order. Units count from 0.
 pub fn Design.without(self, unit: Int) -> List<T> {
   require 0 <= unit < @unit_count()

@@ -1,0 +1,73 @@
+import random
+import resample
+import ./helpers { fingerprint, mean, numbered, plug_in_variance, spatial_scores }
+
+test "each record of a resample is picked by the next random number" (seed: u64) {
+  records = numbered(each(2, 3, 10))
+  var rng = random.new(seed), by_hand = random.new(seed)
+  bootstrap = resample.singly(records).bootstrap(fingerprint, edit rng, replicates: 5)
+
+  expect bootstrap.estimate == fingerprint(records)
+  expect bootstrap.replicates
+    == List.filled_by(5, _ => fingerprint(records.map(_ => by_hand.below(records.size))))
+  expect rng.next() == by_hand.next()
+}
+
+test "the standard error and the bias summarize the replicates" (seed: u64) {
+  var rng = random.new(seed)
+  bootstrap = resample.singly(spatial_scores).bootstrap(plug_in_variance, edit rng, replicates: 4)
+  sample_variance = plug_in_variance(bootstrap.replicates) * 4.0 / 3.0
+  expect bootstrap.standard_error.is_near(sample_variance.sqrt(), 1e-10)
+  expect bootstrap.bias.is_near(mean(bootstrap.replicates) - bootstrap.estimate, 1e-10)
+}
+
+test "the standard error of a mean is close to its exact bootstrap value" {
+  var rng = random.new(1)
+  bootstrap = resample.singly(spatial_scores).bootstrap(mean, edit rng)
+  expect bootstrap.replicates.size == 10_000
+  expect bootstrap.standard_error.is_near((plug_in_variance(spatial_scores) / 26.0).sqrt(), 0.06)
+}
+
+test "the bootstrap evaluates the statistic once for each replicate, and once for the estimate" {
+  var rng = random.new(1), evaluations = 0
+  _ = resample.singly(spatial_scores).bootstrap(sample => {
+    evaluations += 1
+    mean(sample)
+  }, edit rng, replicates: 50)
+
+  expect evaluations == 51
+}
+
+test "constant records have a standard error of exactly 0" {
+  var rng = random.new(1)
+  bootstrap = resample.singly([0.1, 0.1, 0.1]).bootstrap(mean, edit rng, replicates: 7)
+  expect bootstrap.standard_error == 0.0 and bootstrap.bias == 0.0
+}
+
+test "fewer than two replicates are refused" {
+  var rng = random.new(1)
+  expect resample.singly(spatial_scores)
+    .bootstrap(mean, edit rng, replicates: each(-1, 0, 1)) fails :too_few_replicates
+}
+
+test "a statistic that isn't finite is reported, with the index of its resample" {
+  design = resample.singly(spatial_scores)
+  bad = each(F64.nan(), F64.infinity(), -F64.infinity())
+  var rng = random.new(1), evaluations = 0
+  expect design.bootstrap(_ => bad, edit rng) fails :estimate_not_finite
+  expect design.bootstrap(_ => {
+    evaluations += 1
+    if evaluations == 5 { bad } else { 1.0 }
+  }, edit rng) fails :replicate_not_finite(3)
+}
+
+data NoOnes {}
+
+test "a statistic's own failure reaches the caller of the bootstrap" {
+  var rng = random.new(1)
+  design = resample.singly([1, 2])
+  expect design.bootstrap(
+    sample => if sample.has(1) { 1.0 } else { fail NoOnes {} },
+    edit rng,
+  ) fails NoOnes {}
+}
