@@ -4,20 +4,25 @@
 pub module
 
 import random
+import sorted
 import ./moments
 
-part design, bootstrap, jackknife
+part design, bootstrap, jackknife, intervals
 
 // Why the data can't give an answer.
 pub type Problem =
   // The records make only this many units, and resampling needs two.
   | too_few_units(Int)
-  // A standard error needs two replicates.
+  // A standard error needs two replicates, and an interval needs enough to reach both of its ends.
   | too_few_replicates
   // The statistic of the original records is NaN or infinite.
   | estimate_not_finite
   // The statistic is NaN or infinite on the replicate with this index, counting from 0.
   | replicate_not_finite(Int)
+  // The confidence isn't strictly between 0 and 1.
+  | confidence_out_of_range
+  // All the replicates are equal, so they say nothing about how wide an interval should be.
+  | no_variation
 
 Problem is Shown {
   fn text(self) -> Text {
@@ -26,6 +31,8 @@ Problem is Shown {
       :too_few_replicates => "the bootstrap needs more replicates"
       :estimate_not_finite => "the statistic is NaN or infinite on the original records"
       :replicate_not_finite(index) => "the statistic is NaN or infinite on replicate {index}"
+      :confidence_out_of_range => "the confidence has to be between 0 and 1, such as 0.95"
+      :no_variation => "the statistic is the same on every replicate"
     }
   }
 }

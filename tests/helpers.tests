@@ -19,6 +19,18 @@ pub fn fingerprint(records: [Int]) -> F64 {
   F64(hash)
 }
 
+// Returns the values one at a time, so that a test can choose its estimate and replicates.
+pub type Script { values: List<F64>, used: Int }
+
+pub fn Script.new(estimate: F64, replicates: [F64]) -> Script {
+  Script { values: [estimate].list() + replicates, used: 0 }
+}
+
+pub fn Script.next(edit self) -> F64 {
+  @used += 1
+  @values[@used - 1]
+}
+
 // Records that each hold their own position.
 pub fn numbered(count: Int) -> List<Int> { List.filled_by(count, position => position) }
 

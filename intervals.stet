@@ -1,0 +1,46 @@
+// Confidence intervals, whose ends are quantiles of the bootstrap's replicates.
+
+part of resample
+
+pub data Interval { low: F64, high: F64 }
+
+// Says whether the value is in the interval, which includes both of its ends.
+pub fn Interval.contains(self, value: F64) -> Bool { @low <= value <= @high }
+
+// Returns the interval that leaves an equal share of the replicates on each side.
+pub fn Bootstrap.percentile_interval(self, confidence: F64 = 0.95) -> Interval fails Problem {
+  tail = tail_probability(confidence)
+  @check_variation()
+  @interval_between(tail, 1.0 - tail)
+}
+
+// Returns how often an interval may miss on each side.
+fn tail_probability(confidence: F64) -> F64 fails Problem {
+  if not (0.0 < confidence < 1.0) { fail :confidence_out_of_range }
+  (1.0 - confidence) / 2.0
+}
+
+// Equal replicates, as from 30 patients of whom none relapsed, would give an interval of no width.
+// That would claim a certainty that the data doesn't support.
+fn Bootstrap.check_variation(self) fails Problem {
+  if @replicates.all(replicate => replicate == @replicates[0]) { fail :no_variation }
+}
+
+fn Bootstrap.interval_between(self, low_level: F64, high_level: F64) -> Interval fails Problem {
+  positions = [@position_of(low_level), @position_of(high_level)]
+  ends = sorted.quantiles(@replicates, positions) else panic("the replicates are finite")
+  Interval { low: ends[0], high: ends[1] }
+}
+
+// Returns where a quantile lies among the sorted replicates, from 0 for the least to 1 for the
+// greatest. On average, the kth of B replicates has k / (B + 1) of the distribution below it.
+fn Bootstrap.position_of(self, level: F64) -> F64 fails Problem {
+  count = F64(@replicates.size)
+
+  // Rounding keeps a rank that's meant to be 1, as for 90% of 19 replicates, from falling short.
+  rank = (level * (count + 1.0)).round_to(9)
+
+  // The most extreme replicate can't stand in for one beyond it: the interval would be too short.
+  if not (1.0 <= rank <= count) { fail :too_few_replicates }
+  (rank - 1.0) / (count - 1.0)
+}
