@@ -14,6 +14,25 @@ pub fn Bootstrap.percentile_interval(self, confidence: F64 = 0.95) -> Interval f
   @interval_between(tail, 1.0 - tail)
 }
 
+// Returns Efron's BC interval, which moves the percentile interval's ends to allow for replicates
+// that fall more often on one side of the estimate than on the other.
+pub fn Bootstrap.bias_corrected_interval(self, confidence: F64 = 0.95) -> Interval fails Problem {
+  z = normal.quantile(tail_probability(confidence))
+  @check_variation()
+  shift = @median_bias()
+  @interval_between(normal.cumulative(2.0 * shift + z), normal.cumulative(2.0 * shift - z))
+}
+
+// Returns Efron's z0, the normal quantile of the share of replicates that are below the estimate.
+// A tie counts as half, or a statistic with few possible values would seem biased.
+fn Bootstrap.median_bias(self) -> F64 fails Problem {
+  below = F64(@replicates.count(replicate => replicate < @estimate))
+  tied = F64(@replicates.count(replicate => replicate == @estimate))
+  share = (below + tied / 2.0) / F64(@replicates.size)
+  if not (0.0 < share < 1.0) { fail :one_sided }
+  normal.quantile(share)
+}
+
 // Returns how often an interval may miss on each side.
 fn tail_probability(confidence: F64) -> F64 fails Problem {
   if not (0.0 < confidence < 1.0) { fail :confidence_out_of_range }

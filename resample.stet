@@ -6,6 +6,7 @@ pub module
 import random
 import sorted
 import ./moments
+import ./normal
 
 part design, bootstrap, jackknife, intervals
 
@@ -23,6 +24,8 @@ pub type Problem =
   | confidence_out_of_range
   // All the replicates are equal, so they say nothing about how wide an interval should be.
   | no_variation
+  // All the replicates are on one side of the estimate, so the bias correction would be infinite.
+  | one_sided
 
 Problem is Shown {
   fn text(self) -> Text {
@@ -33,6 +36,7 @@ Problem is Shown {
       :replicate_not_finite(index) => "the statistic is NaN or infinite on replicate {index}"
       :confidence_out_of_range => "the confidence has to be between 0 and 1, such as 0.95"
       :no_variation => "the statistic is the same on every replicate"
+      :one_sided => "every replicate is on the same side of the estimate"
     }
   }
 }
