@@ -12,6 +12,7 @@ pub type Bootstrap {
   pub readonly standard_error: F64,
   // How far the estimate tends to be above the truth. Subtract it to correct the estimate.
   pub readonly bias: F64,
+  unit_count: Int,
 }
 
 // Evaluates the statistic once on the original records, and once on each of `replicates` resamples.
@@ -32,10 +33,10 @@ pub fn Design.bootstrap<T: Copy, E>(
     values.push(value)
   }
 
-  Bootstrap.of(estimate, values)
+  Bootstrap.of(estimate, values, @unit_count())
 }
 
-fn Bootstrap.of(estimate: F64, take replicates: List<F64>) -> Bootstrap {
+fn Bootstrap.of(estimate: F64, take replicates: List<F64>, unit_count: Int) -> Bootstrap {
   require replicates.size >= 2
 
   bessel_correction = F64(replicates.size) / F64(replicates.size - 1)
@@ -44,5 +45,6 @@ fn Bootstrap.of(estimate: F64, take replicates: List<F64>) -> Bootstrap {
     standard_error: moments.root_mean_square_deviation(replicates) * bessel_correction.sqrt(),
     bias: moments.mean_excess(replicates, estimate),
     replicates,
+    unit_count,
   }
 }

@@ -17,10 +17,39 @@ pub fn Bootstrap.percentile_interval(self, confidence: F64 = 0.95) -> Interval f
 // Returns Efron's BC interval, which moves the percentile interval's ends to allow for replicates
 // that fall more often on one side of the estimate than on the other.
 pub fn Bootstrap.bias_corrected_interval(self, confidence: F64 = 0.95) -> Interval fails Problem {
+  @corrected_interval(confidence, 0.0)
+}
+
+// Returns Efron's BCa interval, which corrects for skew as well as bias. The jackknife has to be of
+// the same design and statistic.
+pub fn Bootstrap.bca_interval(self, jackknife: Jackknife, confidence: F64 = 0.95) -> Interval
+    fails Problem {
+  if jackknife.estimate != @estimate or jackknife.replicates.size != @unit_count {
+    fail :mismatched_jackknife
+  }
+
+  // This comes first so that constant records get the same answer from every kind of interval.
+  @check_variation()
+  acceleration = jackknife.acceleration else fail :flat_jackknife
+  @corrected_interval(confidence, acceleration)
+}
+
+fn Bootstrap.corrected_interval(self, confidence: F64, acceleration: F64) -> Interval
+    fails Problem {
   z = normal.quantile(tail_probability(confidence))
   @check_variation()
-  shift = @median_bias()
-  @interval_between(normal.cumulative(2.0 * shift + z), normal.cumulative(2.0 * shift - z))
+  z0 = @median_bias()
+  @interval_between(corrected_level(z, z0, acceleration), corrected_level(-z, z0, acceleration))
+}
+
+// Returns the quantile of the replicates to use in place of the one whose normal quantile is z.
+// It's formula 14.10 in Efron and Tibshirani, An Introduction to the Bootstrap.
+fn corrected_level(z: F64, z0: F64, acceleration: F64) -> F64 fails Problem {
+  divisor = 1.0 - acceleration * (z0 + z)
+
+  // Past this point the end would jump to the opposite tail.
+  if divisor <= 0.0 { fail :too_skewed }
+  normal.cumulative(z0 + (z0 + z) / divisor)
 }
 
 // Returns Efron's z0, the normal quantile of the share of replicates that are below the estimate.

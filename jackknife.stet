@@ -10,6 +10,9 @@ pub type Jackknife {
   pub readonly standard_error: F64,
   // How far the estimate tends to be above the truth. Subtract it to correct the estimate.
   pub readonly bias: F64,
+  // BCa's measure of how fast the standard error changes with the true value. It's none if the
+  // replicates are all equal.
+  pub readonly acceleration: F64?,
 }
 
 // Evaluates the statistic once on the original records, and once without each unit. The results are
@@ -26,11 +29,13 @@ pub fn Design.jackknife<T: Copy, E>(self, statistic: fn([T]) -> F64 fails E) -> 
   }
 
   // The replicates share most of their records, so they vary far less than new samples would.
-  inflation = F64(@unit_count()) - 1.0
+  units = F64(@unit_count())
+  inflation = units - 1.0
   Jackknife {
     estimate,
     standard_error: moments.root_mean_square_deviation(replicates) * inflation.sqrt(),
     bias: moments.mean_excess(replicates, estimate) * inflation,
+    acceleration: moments.skewness(replicates).map(skewness => -skewness / (6.0 * units.sqrt())),
     replicates,
   }
 }

@@ -27,6 +27,16 @@ pub fn root_mean_square_deviation(values: [F64]) -> F64 {
   deviations.mean_power(2).sqrt().ldexp(deviations.exponent)
 }
 
+// Returns the skewness, or none if the values are all equal.
+pub fn skewness(values: [F64]) -> F64? {
+  require not values.is_empty()
+
+  deviations = Deviations.of(values)
+  variance = deviations.mean_power(2)
+  if variance == 0.0 { return none }
+  deviations.mean_power(3) / (variance * variance.sqrt())
+}
+
 // Each value's distance from the mean, in units of 2^exponent. The unit is close to the largest
 // value, so that their powers neither overflow nor vanish.
 type Deviations { scaled: List<F64>, exponent: Int }

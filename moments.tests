@@ -1,10 +1,11 @@
 const spread_of_two = [2.0, 4.0, 4.0, 4.0, 5.0, 5.0, 7.0, 9.0]
 
-test "the spread is right at any scale" {
+test "the moments are right at any scale" {
   exponent = each(-1070, -600, 0, 600, 1020)
   values = spread_of_two.map(value => value.ldexp(exponent))
   expect root_mean_square_deviation(values) == (2.0).ldexp(exponent)
   expect mean_excess(values, (1.0).ldexp(exponent)) == (4.0).ldexp(exponent)
+  expect skewness(values) == 5.25 / 8.0
 }
 
 test "a large common part costs no accuracy" {
@@ -24,4 +25,5 @@ test "equal values have no spread and no excess" (value: F64, extra: u8) {
   values = List.filled(Int(extra) + 1, value)
   expect root_mean_square_deviation(values) == 0.0
   expect mean_excess(values, value) == 0.0
+  expect skewness(values) is none
 }

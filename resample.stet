@@ -26,6 +26,12 @@ pub type Problem =
   | no_variation
   // All the replicates are on one side of the estimate, so the bias correction would be infinite.
   | one_sided
+  // The jackknife that was given for a BCa interval is of another statistic or design.
+  | mismatched_jackknife
+  // The jackknife's replicates are all equal, as a median's can be, so BCa has no acceleration.
+  | flat_jackknife
+  // The statistic is so skewed that BCa's formula has no answer at this confidence.
+  | too_skewed
 
 Problem is Shown {
   fn text(self) -> Text {
@@ -37,6 +43,9 @@ Problem is Shown {
       :confidence_out_of_range => "the confidence has to be between 0 and 1, such as 0.95"
       :no_variation => "the statistic is the same on every replicate"
       :one_sided => "every replicate is on the same side of the estimate"
+      :mismatched_jackknife => "the jackknife isn't of the bootstrap's statistic and design"
+      :flat_jackknife => "the statistic is the same whichever unit is left out"
+      :too_skewed => "the statistic is too skewed for a BCa interval at this confidence"
     }
   }
 }

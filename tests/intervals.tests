@@ -1,10 +1,15 @@
 import random
-import resample { Bootstrap, Interval }
-import ./helpers { Script, mean }
+import resample { Bootstrap, Interval, Jackknife }
+import ./helpers { Script, mean, plug_in_variance, spatial_scores }
 
 fn bootstrap_of(estimate: F64, replicates: [F64]) -> Bootstrap {
   var rng = random.new(1), script = Script.new(estimate, replicates)
-  resample.singly([1, 2]).bootstrap(_ => script.next(), edit rng, replicates.size)
+  resample.singly([1, 2, 3, 4]).bootstrap(_ => script.next(), edit rng, replicates.size)
+}
+
+fn jackknife_of(estimate: F64, replicates: [F64]) -> Jackknife {
+  var script = Script.new(estimate, replicates)
+  resample.singly(replicates).jackknife(_ => script.next())
 }
 
 // The numbers from 1 to count in a random order, so that each is its own rank.
@@ -42,13 +47,18 @@ test "a confidence outside 0 to 1 is refused" {
   bootstrap = bootstrap_of(50.0, ranks(99))
   expect bootstrap.percentile_interval(confidence) fails :confidence_out_of_range
   expect bootstrap.bias_corrected_interval(confidence) fails :confidence_out_of_range
+
+  jackknife = jackknife_of(50.0, ranks(4))
+  expect bootstrap.bca_interval(jackknife, confidence) fails :confidence_out_of_range
 }
 
 test "records that are all alike give no interval" {
   var rng = random.new(1)
-  bootstrap = resample.singly(List.filled(30, 0.0)).bootstrap(mean, edit rng, replicates: 99)
+  design = resample.singly(List.filled(30, 0.0))
+  bootstrap = design.bootstrap(mean, edit rng, replicates: 99)
   expect bootstrap.percentile_interval() fails :no_variation
   expect bootstrap.bias_corrected_interval() fails :no_variation
+  expect bootstrap.bca_interval(design.jackknife(mean)) fails :no_variation
 }
 
 test "percentile intervals are nested, and lie within the replicates" (values: List<F64>) {
@@ -87,4 +97,42 @@ test "a bias can't be corrected if every replicate is on one side" {
 test "a correction can't move an end beyond the replicates" {
   bootstrap = bootstrap_of(each(10.0, 90.0), ranks(99))
   expect bootstrap.bias_corrected_interval() fails :too_few_replicates
+}
+
+// The expected ends are from Efron's formula, worked out by mpmath.
+test "a BCa interval also moves with the jackknife's skew" {
+  jackknife = jackknife_of(600.5, [610.0, 605.0, 604.0, 580.0])
+  interval = bootstrap_of(600.5, ranks(999)).bca_interval(jackknife, 0.9)
+  expect has_ends(interval, 161.4927264314, 994.1319771491)
+}
+
+// The book's intervals are from 2,000 random replicates, so they're only good to a few units.
+test "the spatial scores get the results in Efron and Tibshirani's chapter 14" {
+  var rng = random.new(1)
+  design = resample.singly(spatial_scores)
+  jackknife = design.jackknife(plug_in_variance)
+  expect jackknife.estimate.is_near(171.5, 0.05)
+  expect jackknife.acceleration is some(acceleration) and acceleration.is_near(0.061, 0.0005)
+
+  bootstrap = design.bootstrap(plug_in_variance, edit rng)
+  percentile = bootstrap.percentile_interval(0.9)
+  expect percentile.low.is_near(100.8, 6.0) and percentile.high.is_near(233.9, 6.0)
+  bca = bootstrap.bca_interval(jackknife, 0.9)
+  expect bca.low.is_near(115.8, 6.0) and bca.high.is_near(259.6, 6.0)
+}
+
+test "BCa refuses the jackknife of another statistic or design" {
+  bootstrap = bootstrap_of(50.0, ranks(99))
+  expect bootstrap.bca_interval(jackknife_of(51.0, ranks(4))) fails :mismatched_jackknife
+  expect bootstrap.bca_interval(jackknife_of(50.0, ranks(5))) fails :mismatched_jackknife
+}
+
+test "BCa needs a jackknife that varies" {
+  jackknife = jackknife_of(50.0, [50.0; 4])
+  expect bootstrap_of(50.0, ranks(99)).bca_interval(jackknife) fails :flat_jackknife
+}
+
+test "BCa refuses a skew that would send an end to the opposite tail" {
+  jackknife = jackknife_of(998.5, [999.0, 999.0, 999.0, 0.0])
+  expect bootstrap_of(998.5, ranks(999)).bca_interval(jackknife, 1.0 - 1e-15) fails :too_skewed
 }
