@@ -11,6 +11,13 @@ pub fn singly<T: Copy>(records: [T]) -> Design<T> fails Problem {
   Design { records: copy records }
 }
 
+// For two lists that are matched by position, such as readings before and after a treatment. Each
+// pair becomes one record, so nothing can separate its halves.
+pub fn in_pairs<A: Copy, B: Copy>(first: [A], second: [B]) -> Design<(A, B)> fails Problem {
+  if first.size != second.size { fail :unmatched_pairs(first.size, second.size) }
+  singly(List.filled_by(first.size, position => (first[position], second[position])))
+}
+
 // The number of different units that can be drawn or left out.
 pub fn Design.unit_count(self) -> Int { @records.size }
 

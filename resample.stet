@@ -14,6 +14,8 @@ part design, bootstrap, jackknife, intervals
 pub type Problem =
   // The records make only this many units, and resampling needs two.
   | too_few_units(Int)
+  // The two lists of matched records have these different sizes.
+  | unmatched_pairs(Int, Int)
   // A standard error needs two replicates, and an interval needs enough to reach both of its ends.
   | too_few_replicates
   // The statistic of the original records is NaN or infinite.
@@ -37,6 +39,7 @@ Problem is Shown {
   fn text(self) -> Text {
     match self {
       :too_few_units(count) => "resampling needs at least 2 units, and the sample has {count}"
+      :unmatched_pairs(first, second) => "can't pair {first} records with {second}"
       :too_few_replicates => "the bootstrap needs more replicates"
       :estimate_not_finite => "the statistic is NaN or infinite on the original records"
       :replicate_not_finite(index) => "the statistic is NaN or infinite on replicate {index}"
