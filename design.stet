@@ -3,12 +3,14 @@
 part of resample
 
 // A copy of the records, and the units in which they're resampled.
-pub type Design<T: Copy> { pub readonly records: List<T> }
+pub type Design<T: Copy> { pub readonly records: List<T>, units: Units<T> }
+
+type Units<T: Copy> = single | clustered(Clusters<T>)
 
 // For independent records. Each is a unit of its own.
 pub fn singly<T: Copy>(records: [T]) -> Design<T> fails Problem {
   if records.size < 2 { fail :too_few_units(records.size) }
-  Design { records: copy records }
+  Design { records: copy records, units: :single }
 }
 
 // For two lists that are matched by position, such as readings before and after a treatment. Each
@@ -18,19 +20,42 @@ pub fn in_pairs<A: Copy, B: Copy>(first: [A], second: [B]) -> Design<(A, B)> fai
   singly(List.filled_by(first.size, position => (first[position], second[position])))
 }
 
+// For records that resemble the others in their group, such as patients in one hospital. Records
+// with equal keys make one unit, and needn't be next to each other. A resample has as many clusters
+// as the original, so its size varies if theirs do.
+pub fn by_cluster<T: Copy, K: Key + Copy>(records: [T], key: fn(T) -> K) -> Design<T>
+    fails Problem {
+  clusters = Clusters.of(records, records.map(key))
+  if clusters.members.size < 2 { fail :too_few_units(clusters.members.size) }
+  Design { records: copy records, units: :clustered(clusters) }
+}
+
 // The number of different units that can be drawn or left out.
-pub fn Design.unit_count(self) -> Int { @records.size }
+pub fn Design.unit_count(self) -> Int {
+  match @units {
+    :single => @records.size
+    :clustered(clusters) => clusters.members.size
+  }
+}
 
 // Returns one resample, whose units are drawn with replacement.
 pub fn Design.draw(self, edit rng: random.Rng) -> List<T> {
-  List.filled_by(@records.size, _ => @records[rng.below(@records.size)])
+  count = @unit_count()
+  picks = List.filled_by(count, _ => rng.below(count))
+  match @units {
+    :single => picks.map(pick => @records[pick])
+    :clustered(clusters) => clusters.gather(picks)
+  }
 }
 
 // Returns the records that aren't in a unit, in their original order. Units count from 0.
 pub fn Design.without(self, unit: Int) -> List<T> {
   require 0 <= unit < @unit_count()
 
-  @records[..unit] + @records[unit + 1..]
+  match @units {
+    :single => @records[..unit] + @records[unit + 1..]
+    :clustered(clusters) => clusters.without(@records, unit)
+  }
 }
 
 // Returns the statistic of the original records.

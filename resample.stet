@@ -5,6 +5,7 @@ pub module
 
 import random
 import sorted
+import ./clusters { Clusters }
 import ./moments
 import ./normal
 

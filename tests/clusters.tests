@@ -1,0 +1,58 @@
+import random
+import resample
+import ./helpers { fingerprint, mean, numbered, plug_in_variance, spatial_scores }
+
+// With so few hospitals, generated clusters are uneven and interleaved.
+type Hospital = north | south | east | west
+
+fn in_order_of_appearance(hospitals: [Hospital]) -> List<Hospital> {
+  var seen = List<Hospital>()
+  for hospital in hospitals { seen.push_unique(hospital) }
+  seen
+}
+
+test "a resample is as many whole clusters as there are" (start: List<Hospital>, seed: u64) {
+  hospitals = start + [Hospital.west, :north]
+  patients = numbered(hospitals.size)
+  names = in_order_of_appearance(hospitals)
+
+  var by_hand = random.new(seed), expected = List<Int>()
+  for _ in names {
+    picked = names[by_hand.below(names.size)]
+    expected.extend(patients.filter(patient => hospitals[patient] == picked))
+  }
+
+  var rng = random.new(seed)
+  design = resample.by_cluster(patients, patient => hospitals[patient])
+  expect design.bootstrap(fingerprint, edit rng, replicates: 2).replicates[0]
+    == fingerprint(expected)
+}
+
+test "the replicates are what deleting each cluster by hand gives" (start: List<Hospital>) {
+  hospitals = start + [Hospital.west, :north]
+  patients = numbered(hospitals.size)
+  expected = in_order_of_appearance(hospitals)
+    .map(closed => fingerprint(patients.filter(patient => hospitals[patient] != closed)))
+
+  jackknife = resample.by_cluster(patients, patient => hospitals[patient]).jackknife(fingerprint)
+  expect jackknife.estimate == fingerprint(patients)
+  expect jackknife.replicates == expected
+}
+
+data Score { school: Text, points: F64 }
+
+fn mean_points(scores: [Score]) -> F64 { mean(scores.map(score => score.points)) }
+
+test "repeating each record inside its cluster doesn't shrink the standard error" {
+  scores = List.filled_by(78, i => Score { school: "no. {i % 26}", points: spatial_scores[i % 26] })
+  design = resample.by_cluster(scores, score => score.school)
+  expect design.unit_count() == 26
+
+  standard_error = design.jackknife(mean_points).standard_error
+  expect standard_error.is_near((plug_in_variance(spatial_scores) / 25.0).sqrt(), 1e-12)
+}
+
+test "fewer than two clusters are refused, however many records there are" {
+  expect resample.by_cluster(numbered(50), _ => "one hospital") fails :too_few_units(1)
+  expect resample.by_cluster(numbered(0), id => id) fails :too_few_units(0)
+}
