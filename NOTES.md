@@ -10,5 +10,5 @@
 3. The two halves of a pair stay together.
 4. The jackknife gives what I'd get by deleting each unit by hand and recomputing.
 5. Each replicate costs one evaluation of my statistic, and the estimate costs one more.
-6. A block's records are consecutive, and stay in their order.
+6. A block's records are consecutive, and stay in their order. Only a circular block goes on from the last record to the first.
 7. If my data can't support an answer, I'm told why, and never handed a NaN or a made-up interval.

@@ -5,7 +5,18 @@ part of resample
 // A copy of the records, and the units in which they're resampled.
 pub type Design<T: Copy> { pub readonly records: List<T>, units: Units<T> }
 
-type Units<T: Copy> = single | clustered(Clusters<T>)
+type Units<T: Copy> = single | clustered(Clusters<T>) | overlapping(Blocks)
+
+// A block of `length` records starts at each of the first `count` positions.
+type Blocks { length: Int, count: Int }
+
+pub type BlockKind =
+  // A block starts at every record, and may wrap around to the first. All records count equally.
+  | circular
+  // A block starts wherever it fits. None wraps around, so records near the ends are drawn less.
+  | moving
+  // The series is cut into blocks once, and they're treated as clusters. The last may be short.
+  | disjoint
 
 // For independent records. Each is a unit of its own.
 pub fn singly<T: Copy>(records: [T]) -> Design<T> fails Problem {
@@ -25,7 +36,30 @@ pub fn in_pairs<A: Copy, B: Copy>(first: [A], second: [B]) -> Design<(A, B)> fai
 // as the original, so its size varies if theirs do.
 pub fn by_cluster<T: Copy, K: Key + Copy>(records: [T], key: fn(T) -> K) -> Design<T>
     fails Problem {
-  clusters = Clusters.of(records, records.map(key))
+  of_clusters(records, Clusters.of(records, records.map(key)))
+}
+
+// For a series in which neighbors resemble each other, such as latencies in the order in which they
+// were measured. A unit is `length` consecutive records, which should span that resemblance and
+// still be a small part of the series.
+pub fn in_blocks<T: Copy>(series: [T], length: Int, kind: BlockKind = :circular) -> Design<T>
+    fails Problem {
+  if series.size < 2 { fail :too_few_units(series.size) }
+  if not (1 <= length < series.size) { fail :block_length_out_of_range }
+
+  count = match kind {
+    :circular => series.size
+    :moving => series.size - length + 1
+    :disjoint => {
+      block_numbers = List.filled_by(series.size, position => position / length)
+      return of_clusters(series, Clusters.of(series, block_numbers))
+    }
+  }
+
+  Design { records: copy series, units: :overlapping(Blocks { length, count }) }
+}
+
+fn of_clusters<T: Copy>(records: [T], take clusters: Clusters<T>) -> Design<T> fails Problem {
   if clusters.members.size < 2 { fail :too_few_units(clusters.members.size) }
   Design { records: copy records, units: :clustered(clusters) }
 }
@@ -35,16 +69,18 @@ pub fn Design.unit_count(self) -> Int {
   match @units {
     :single => @records.size
     :clustered(clusters) => clusters.members.size
+    :overlapping(shape) => shape.count
   }
 }
 
 // Returns one resample, whose units are drawn with replacement.
 pub fn Design.draw(self, edit rng: random.Rng) -> List<T> {
   count = @unit_count()
-  picks = List.filled_by(count, _ => rng.below(count))
+  picks = List.filled_by(@units_per_resample(), _ => rng.below(count))
   match @units {
     :single => picks.map(pick => @records[pick])
     :clustered(clusters) => clusters.gather(picks)
+    :overlapping(shape) => blocks.gather(@records, shape.length, picks)
   }
 }
 
@@ -55,6 +91,20 @@ pub fn Design.without(self, unit: Int) -> List<T> {
   match @units {
     :single => @records[..unit] + @records[unit + 1..]
     :clustered(clusters) => clusters.without(@records, unit)
+    :overlapping(shape) => blocks.without(@records, shape.length, unit)
+  }
+}
+
+fn Design.units_per_resample(self) -> Int {
+  if @units is :overlapping(shape) { @records.size.ceil_div(shape.length) } else { @unit_count() }
+}
+
+// How many units would cover the records once. That's fewer than there are, if they overlap.
+fn Design.effective_units(self) -> F64 {
+  if @units is :overlapping(shape) {
+    F64(@records.size) / F64(shape.length)
+  } else {
+    F64(@unit_count())
   }
 }
 

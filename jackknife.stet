@@ -29,7 +29,7 @@ pub fn Design.jackknife<T: Copy, E>(self, statistic: fn([T]) -> F64 fails E) -> 
   }
 
   // The replicates share most of their records, so they vary far less than new samples would.
-  units = F64(@unit_count())
+  units = @effective_units()
   inflation = units - 1.0
   Jackknife {
     estimate,

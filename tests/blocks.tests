@@ -1,0 +1,75 @@
+import random
+import resample { BlockKind }
+import ./helpers { fingerprint, mean, numbered, plug_in_variance, spatial_scores }
+
+// Lists the positions in each block, straight from the definition of its kind.
+fn all_blocks(size: Int, length: Int, kind: BlockKind) -> List<List<Int>> {
+  runs = numbered(size).map(start => numbered(length).map(offset => start + offset))
+  match kind {
+    :circular => runs.map(run => run.map(position => position % size))
+    :moving => runs.filter(run => run.all(position => position < size))
+    :disjoint => runs.filter(run => run[0] % length == 0).map(run => run.filter(at => at < size))
+  }
+}
+
+test "a resample is consecutive blocks, one after another" {
+  size = each(2..10)
+  length = each(1..size)
+  kind = each(BlockKind.all)
+  blocks = all_blocks(size, length, kind)
+  design = resample.in_blocks(numbered(size), length, kind)
+
+  var rng = random.new(size), by_hand = random.new(size)
+  for _ in 0..20 {
+    var expected = List<Int>()
+    for _ in 0..size by length { expected.extend(blocks[by_hand.below(blocks.size)]) }
+    if kind != :disjoint { expected.truncate(size) }
+    expect design.draw(edit rng) == expected
+  }
+}
+
+test "the replicates are what deleting each block by hand gives" {
+  size = each(2..10)
+  length = each(1..size)
+  kind = each(BlockKind.all)
+  series = numbered(size)
+  expected = all_blocks(size, length, kind)
+    .map(block => fingerprint(series.filter(position => not block.has(position))))
+
+  expect resample.in_blocks(series, length, kind).jackknife(fingerprint).replicates == expected
+}
+
+test "blocks of one record give the same results as single records" {
+  in_blocks = resample.in_blocks(spatial_scores, 1, each(BlockKind.all))
+  singly = resample.singly(spatial_scores)
+  expect summary(in_blocks.jackknife(plug_in_variance))
+    == summary(singly.jackknife(plug_in_variance))
+
+  var rng = random.new(1), same = random.new(1)
+  expect in_blocks.draw(edit rng) == singly.draw(edit same)
+}
+
+fn summary(jackknife: resample.Jackknife) -> (F64, F64, F64?) {
+  (jackknife.standard_error, jackknife.bias, jackknife.acceleration)
+}
+
+// For a mean, the block jackknife's variance is l / (n - l) times the variance of the block means.
+test "the block jackknife of a mean gives the overlapping batch means estimate" {
+  kind = each(BlockKind.circular, :moving)
+  block_means = all_blocks(26, 4, kind).map(block => mean(block.map(at => spatial_scores[at])))
+  expected = (plug_in_variance(block_means) * 4.0 / 22.0).sqrt()
+
+  jackknife = resample.in_blocks(spatial_scores, 4, kind).jackknife(mean)
+  expect jackknife.standard_error.is_near(expected, 1e-12)
+}
+
+test "a block has to hold some of the records, but not all" {
+  length = each(Int.min_value(), -1, 0, 5, 6, Int.max_value())
+  kind = each(BlockKind.all)
+  expect resample.in_blocks(numbered(5), length, kind) fails :block_length_out_of_range
+}
+
+test "a series needs two records" {
+  expect resample.in_blocks(numbered(0), 1) fails :too_few_units(0)
+  expect resample.in_blocks(numbered(1), 1) fails :too_few_units(1)
+}
