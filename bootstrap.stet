@@ -4,11 +4,20 @@ part of resample
 
 pub const default_replicates = 10_000
 
+// What to do when the statistic of a resample is NaN or infinite, as a correlation is when the same
+// record is drawn every time.
+pub type IfNotFinite =
+  | refuse
+  // The results then describe only the other resamples, which misleads unless few are skipped.
+  | skip
+
 pub type Bootstrap {
   // The statistic of the original records.
   pub readonly estimate: F64,
   // The statistic of each resample, in the order in which they were drawn.
   pub readonly replicates: List<F64>,
+  // How many resamples are missing from `replicates`, which takes `if_not_finite: :skip`.
+  pub readonly skipped: Int,
   pub readonly standard_error: F64,
   // How far the estimate tends to be above the truth. Subtract it to correct the estimate.
   pub readonly bias: F64,
@@ -22,6 +31,7 @@ pub fn Design.bootstrap<T: Copy, E>(
   statistic: fn([T]) -> F64 fails E,
   edit rng: random.Rng,
   replicates: Int = default_replicates,
+  if_not_finite: IfNotFinite = :refuse,
 ) -> Bootstrap fails Problem | E {
   if replicates < 2 { fail Problem.too_few_replicates }
   estimate = @estimate(statistic)
@@ -29,22 +39,21 @@ pub fn Design.bootstrap<T: Copy, E>(
   var values = List<F64>()
   for index in 0..replicates {
     value = statistic(@draw(edit rng))
-    if not value.is_finite() { fail Problem.replicate_not_finite(index) }
-    values.push(value)
+    if value.is_finite() {
+      values.push(value)
+    } else if if_not_finite == :refuse {
+      fail Problem.replicate_not_finite(index)
+    }
   }
 
-  Bootstrap.of(estimate, values, @unit_count())
-}
-
-fn Bootstrap.of(estimate: F64, take replicates: List<F64>, unit_count: Int) -> Bootstrap {
-  require replicates.size >= 2
-
-  bessel_correction = F64(replicates.size) / F64(replicates.size - 1)
+  if values.size < 2 { fail Problem.too_few_replicates }
+  bessel_correction = F64(values.size) / F64(values.size - 1)
   Bootstrap {
     estimate,
-    standard_error: moments.root_mean_square_deviation(replicates) * bessel_correction.sqrt(),
-    bias: moments.mean_excess(replicates, estimate),
-    replicates,
-    unit_count,
+    skipped: replicates - values.size,
+    standard_error: moments.root_mean_square_deviation(values) * bessel_correction.sqrt(),
+    bias: moments.mean_excess(values, estimate),
+    replicates: values,
+    unit_count: @unit_count(),
   }
 }
