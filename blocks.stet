@@ -27,3 +27,16 @@ pub fn without<T: Copy>(series: [T], length: Int, start: Int) -> List<T> {
     copy series[end - series.size..start]
   }
 }
+
+// Turns the records outside the previous block into those outside the block at `start`. Unless the
+// block wraps around, only one record changes.
+pub fn slide<T: Copy>(series: [T], length: Int, start: Int, edit outside: List<T>) {
+  from series
+  require 1 <= length < series.size, 1 <= start < series.size, outside.size == series.size - length
+
+  if start + length <= series.size {
+    outside[start - 1] = series[start - 1]
+  } else {
+    outside = without(series, length, start)
+  }
+}

@@ -89,9 +89,21 @@ pub fn Design.without(self, unit: Int) -> List<T> {
   require 0 <= unit < @unit_count()
 
   match @units {
-    :single => @records[..unit] + @records[unit + 1..]
+    :single => blocks.without(@records, 1, unit)
     :clustered(clusters) => clusters.without(@records, unit)
     :overlapping(shape) => blocks.without(@records, shape.length, unit)
+  }
+}
+
+// Turns `without(unit - 1)` into `without(unit)`. Building each anew would take several times as
+// long as a cheap statistic does.
+fn Design.leave_out_next(self, unit: Int, edit rest: List<T>) {
+  from self
+
+  match @units {
+    :single => blocks.slide(@records, 1, unit, edit rest)
+    :clustered(_) => rest = @without(unit)
+    :overlapping(shape) => blocks.slide(@records, shape.length, unit, edit rest)
   }
 }
 

@@ -21,9 +21,10 @@ pub fn Design.jackknife<T: Copy, E>(self, statistic: fn([T]) -> F64 fails E) -> 
     fails Problem | E {
   estimate = @estimate(statistic)
 
-  var replicates = List<F64>()
+  var replicates = List<F64>(), rest = @without(0)
   for unit in 0..@unit_count() {
-    replicate = statistic(@without(unit))
+    if unit > 0 { @leave_out_next(unit, edit rest) }
+    replicate = statistic(rest)
     if not replicate.is_finite() { fail Problem.replicate_not_finite(unit) }
     replicates.push(replicate)
   }

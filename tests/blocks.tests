@@ -36,7 +36,9 @@ test "the replicates are what deleting each block by hand gives" {
   expected = all_blocks(size, length, kind)
     .map(block => fingerprint(series.filter(position => not block.has(position))))
 
-  expect resample.in_blocks(series, length, kind).jackknife(fingerprint).replicates == expected
+  design = resample.in_blocks(series, length, kind)
+  expect design.jackknife(fingerprint).replicates == expected
+  expect numbered(design.unit_count()).map(unit => fingerprint(design.without(unit))) == expected
 }
 
 test "blocks of one record give the same results as single records" {
