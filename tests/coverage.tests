@@ -1,0 +1,66 @@
+// Repeats a study many times on data whose true mean is 0, and counts how often the results are
+// right. This checks the methods themselves, where the other tests check their formulas.
+import random
+import resample { Design }
+import ./helpers { mean }
+
+const studies = 300
+
+// The share of the studies in which each kind of 90% interval held the truth. By chance alone, a
+// share varies by about 0.02.
+fn coverage(collect: fn(edit random.Rng) -> Design<F64>) -> List<F64> {
+  var rng = random.new(1), hits = [0; 4]
+  for _ in 0..studies {
+    design = collect(edit rng)
+    bootstrap = design.bootstrap(mean, edit rng, replicates: 1999)
+    jackknife = design.jackknife(mean)
+    hits[0] += Int(bootstrap.percentile_interval(0.9).contains(0.0))
+    hits[1] += Int(bootstrap.bias_corrected_interval(0.9).contains(0.0))
+    hits[2] += Int(bootstrap.bca_interval(jackknife, 0.9).contains(0.0))
+    hits[3] += Int(jackknife.estimate.abs() <= 1.645 * jackknife.standard_error)
+  }
+
+  hits.map(count => F64(count) / F64(studies))
+}
+
+fn is_about_right(share: F64) -> Bool { 0.83 <= share <= 0.95 }
+fn is_far_too_low(share: F64) -> Bool { share < 0.75 }
+
+fn skewed_values(edit rng: random.Rng) -> List<F64> {
+  List.filled_by(50, _ => -(1.0 - rng.float()).ln() - 1.0)
+}
+
+test "intervals for independent, skewed records cover about as often as they say" {
+  expect coverage((edit rng) => resample.singly(skewed_values(edit rng))).all(is_about_right)
+}
+
+// There are 30 groups of 5 neighbors, and most of a value is its group's.
+fn grouped_values(edit rng: random.Rng) -> List<F64> {
+  effects = List.filled_by(30, _ => rng.normal())
+  List.filled_by(150, position => effects[position / 5] + 0.5 * rng.normal())
+}
+
+test "grouped records need to be resampled in their groups" {
+  expect coverage((edit rng) => resample.in_blocks(grouped_values(edit rng), 5, :disjoint))
+    .all(is_about_right)
+  expect coverage((edit rng) => resample.singly(grouped_values(edit rng))).all(is_far_too_low)
+}
+
+// Each value keeps half of the one before it.
+fn correlated_series(edit rng: random.Rng) -> List<F64> {
+  var value = rng.normal()
+  List.filled_by(300, _ => {
+    value = 0.5 * value + rng.normal()
+    value
+  })
+}
+
+test "intervals for a correlated series in blocks cover about as often as they say" {
+  kind = each(resample.BlockKind.circular, :moving)
+  expect coverage((edit rng) => resample.in_blocks(correlated_series(edit rng), 15, kind))
+    .all(is_about_right)
+}
+
+test "a correlated series can't be resampled singly" {
+  expect coverage((edit rng) => resample.singly(correlated_series(edit rng))).all(is_far_too_low)
+}
