@@ -3,20 +3,50 @@
 
 pub type Clusters<T: Copy> {
   // The number of each record's cluster.
-  labels: List<Int>,
+  pub readonly labels: List<Int>,
   // The records of each cluster, side by side so that drawing one is a single copy.
   pub readonly members: List<List<T>>,
 }
 
 pub fn Clusters.of<T: Copy, K: Key + Copy>(records: [T], keys: [K]) -> Clusters<T> {
   require records.size == keys.size
+  claim result.divides(records)
+
+  // Two records share a cluster exactly when their keys are equal.
+  claim every a in 0..keys.size {
+    every b in 0..keys.size {
+      (result.labels[a] == result.labels[b]) == (keys[a] == keys[b])
+    }
+  }
 
   var numbers = Map<K, Int>(), labels = List<Int>(), members = List<List<T>>()
   for position, key in keys {
+    invariant labels.size == position and numbers.size == members.size
+    invariant every _, number in numbers { 0 <= number < members.size }
+    invariant every at in 0..position { numbers.get(keys[at]) == labels[at] }
+    invariant every a, first in numbers {
+      every b, second in numbers { (first == second) == (a == b) }
+    }
+
+    invariant every at in 0..position { 0 <= labels[at] < members.size }
+    invariant every cluster, group in members {
+      group.size > 0 and identical(group, with_label(records, labels, cluster))
+    }
+
+    spec before = labels
     label = numbers.get_or_insert(key, members.size)
     if label == members.size { members.push([]) }
     members[label].push(records[position])
     labels.push(label)
+    prove every cluster in 0..members.size {
+      identical(
+        with_label(records, labels, cluster),
+        with_label(records, before, cluster)
+          + if cluster == label { [records[position]] } else { [] },
+      )
+    } by {
+      one_more_label(records, before, label, cluster)
+    }
   }
 
   Clusters { labels, members }
@@ -24,6 +54,9 @@ pub fn Clusters.of<T: Copy, K: Key + Copy>(records: [T], keys: [K]) -> Clusters<
 
 // Returns the records of the picked clusters, one cluster after another.
 pub fn Clusters.gather(self, picks: [Int]) -> List<T> {
+  require picks.all(pick => 0 <= pick < @members.size)
+  claim identical(result, picks.flat_map(pick => @members[pick]))
+
   var sample = List<T>()
   sample.reserve(@labels.size)
   for pick in picks { sample.extend(@members[pick]) }
@@ -34,6 +67,7 @@ pub fn Clusters.gather(self, picks: [Int]) -> List<T> {
 // depend on it, if only by its rounding.
 pub fn Clusters.without(self, records: [T], cluster: Int) -> List<T> {
   require records.size == @labels.size
+  claim identical(result, without_label(records, @labels, cluster))
 
   var rest = List<T>()
   rest.reserve(records.size)
@@ -42,4 +76,35 @@ pub fn Clusters.without(self, records: [T], cluster: Int) -> List<T> {
   }
 
   rest
+}
+
+// Each record is in one cluster, and each cluster holds all of its records, in their order.
+pub spec fn Clusters.divides(self, records: [T]) -> Bool {
+  @labels.size == records.size
+    and (every label in @labels { 0 <= label < @members.size })
+    and every cluster, group in @members {
+      group.size > 0 and identical(group, with_label(records, @labels, cluster))
+    }
+}
+
+pub spec fn with_label<T: Exact>(records: [T], labels: [Int], label: Int) -> [T] {
+  range_list(0, labels.size).filter(at => labels[at] == label).map(at => records[at])
+}
+
+pub spec fn without_label<T: Exact>(records: [T], labels: [Int], label: Int) -> [T] {
+  range_list(0, labels.size).filter(at => labels[at] != label).map(at => records[at])
+}
+
+proof fn one_more_label<T: Exact>(records: [T], labels: [Int], next: Int, label: Int) {
+  require labels.size < records.size
+  claim identical(
+    with_label(records, labels + [next], label),
+    with_label(records, labels, label) + if next == label { [records[labels.size]] } else { [] },
+  )
+
+  filter_same(
+    range_list(0, labels.size),
+    at => (labels + [next])[at] == label,
+    at => labels[at] == label,
+  )
 }
