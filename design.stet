@@ -4,6 +4,11 @@ part of resample
 
 // A copy of the records, and the units in which they're resampled.
 pub type Design<T: Copy> { pub readonly records: List<T>, units: Units<T> }
+  claim @unit_count() >= 2
+  claim if @units is :clustered(clusters) { clusters.divides(@records) }
+  claim if @units is :overlapping(shape) {
+    1 <= shape.length < @records.size and shape.count <= @records.size
+  }
 
 type Units<T: Copy> = single | clustered(Clusters<T>) | overlapping(Blocks)
 
@@ -20,6 +25,9 @@ pub type BlockKind =
 
 // For independent records. Each is a unit of its own.
 pub fn singly<T: Copy>(records: [T]) -> Design<T> fails Problem {
+  claim fails == (records.size < 2)
+  claim if succeeds { identical(result.records, records) and result.is_single() }
+
   if records.size < 2 { fail :too_few_units(records.size) }
   Design { records: copy records, units: :single }
 }
@@ -27,6 +35,12 @@ pub fn singly<T: Copy>(records: [T]) -> Design<T> fails Problem {
 // For two lists that are matched by position, such as readings before and after a treatment. Each
 // pair becomes one record, so nothing can separate its halves.
 pub fn in_pairs<A: Copy, B: Copy>(first: [A], second: [B]) -> Design<(A, B)> fails Problem {
+  claim fails == (first.size != second.size or first.size < 2)
+  claim if succeeds { result.records.size == first.size and result.is_single() }
+  claim if succeeds {
+    every at, pair in result.records { identical(pair, (first[at], second[at])) }
+  }
+
   if first.size != second.size { fail :unmatched_pairs(first.size, second.size) }
   singly(List.filled_by(first.size, position => (first[position], second[position])))
 }
@@ -36,7 +50,12 @@ pub fn in_pairs<A: Copy, B: Copy>(first: [A], second: [B]) -> Design<(A, B)> fai
 // as the original, so its size varies if theirs do.
 pub fn by_cluster<T: Copy, K: Key + Copy>(records: [T], key: fn(T) -> K) -> Design<T>
     fails Problem {
-  of_clusters(records, Clusters.of(records, records.map(key)))
+  claim succeeds == any record in records { key(record) != key(records[0]) }
+  claim if succeeds {
+    identical(result.records, records) and result.groups_by(records.map(key))
+  }
+
+  by_keys(records, records.map(key))
 }
 
 // For a series in which neighbors resemble each other, such as latencies in the order in which they
@@ -44,22 +63,36 @@ pub fn by_cluster<T: Copy, K: Key + Copy>(records: [T], key: fn(T) -> K) -> Desi
 // still be a small part of the series.
 pub fn in_blocks<T: Copy>(series: [T], length: Int, kind: BlockKind = :circular) -> Design<T>
     fails Problem {
+  claim succeeds == (1 <= length < series.size)
+  claim if succeeds { identical(result.records, series) }
+  claim if succeeds {
+    match kind {
+      :circular => result.has_blocks(length, series.size)
+      :moving => result.has_blocks(length, series.size - length + 1)
+      :disjoint => result.groups_by(range_list(0, series.size).map(at => at / length))
+    }
+  }
+
   if series.size < 2 { fail :too_few_units(series.size) }
   if not (1 <= length < series.size) { fail :block_length_out_of_range }
 
   count = match kind {
     :circular => series.size
     :moving => series.size - length + 1
-    :disjoint => {
-      block_numbers = List.filled_by(series.size, position => position / length)
-      return of_clusters(series, Clusters.of(series, block_numbers))
-    }
+    :disjoint => return by_keys(series, List.filled_by(series.size, position => position / length))
   }
 
   Design { records: copy series, units: :overlapping(Blocks { length, count }) }
 }
 
-fn of_clusters<T: Copy>(records: [T], take clusters: Clusters<T>) -> Design<T> fails Problem {
+fn by_keys<T: Copy, K: Key + Copy>(records: [T], keys: [K]) -> Design<T> fails Problem {
+  require records.size == keys.size
+  claim succeeds == any key in keys { key != keys[0] }
+  claim if succeeds {
+    identical(result.records, records) and result.groups_by(keys)
+  }
+
+  clusters = Clusters.of(records, keys)
   if clusters.members.size < 2 { fail :too_few_units(clusters.members.size) }
   Design { records: copy records, units: :clustered(clusters) }
 }
@@ -75,8 +108,17 @@ pub fn Design.unit_count(self) -> Int {
 
 // Returns one resample, whose units are drawn with replacement.
 pub fn Design.draw(self, edit rng: random.Rng) -> List<T> {
+  claim @is_resample(result)
+
   count = @unit_count()
-  picks = List.filled_by(@units_per_resample(), _ => rng.below(count))
+  @gather(List.filled_by(@units_per_resample(), _ => rng.below(count)))
+}
+
+fn Design.gather(self, picks: [Int]) -> List<T> {
+  proved require picks.size == @units_per_resample()
+  proved require every pick in picks { 0 <= pick < @unit_count() }
+  claim @is_made_of(result, picks)
+
   match @units {
     :single => picks.map(pick => @records[pick])
     :clustered(clusters) => clusters.gather(picks)
@@ -87,6 +129,7 @@ pub fn Design.draw(self, edit rng: random.Rng) -> List<T> {
 // Returns the records that aren't in a unit, in their original order. Units count from 0.
 pub fn Design.without(self, unit: Int) -> List<T> {
   require 0 <= unit < @unit_count()
+  claim identical(result, @deleted_by_hand(unit))
 
   match @units {
     :single => blocks.without(@records, 1, unit)
@@ -99,6 +142,10 @@ pub fn Design.without(self, unit: Int) -> List<T> {
 // long as a cheap statistic does.
 fn Design.leave_out_next(self, unit: Int, edit rest: List<T>) {
   from self
+  require 1 <= unit < @unit_count()
+  claim if identical(old rest, @deleted_by_hand(unit - 1)) {
+    identical(rest, @deleted_by_hand(unit))
+  }
 
   match @units {
     :single => blocks.slide(@records, 1, unit, edit rest)

@@ -10,7 +10,7 @@ import ./clusters { Clusters }
 import ./moments
 import ./normal
 
-part design, bootstrap, jackknife, intervals
+part design, bootstrap, jackknife, intervals, terms
 
 // Why the data can't give an answer.
 pub type Problem =

@@ -1,0 +1,53 @@
+// The terms in which the package's claims are written. None of this is compiled.
+
+part of resample
+
+// Each record is a unit of its own.
+pub spec fn Design.is_single(self) -> Bool { @units is :single }
+
+// The units are the groups of records whose keys are equal.
+pub spec fn Design.groups_by<T: Copy, K: Exact + Equal>(self, keys: [K]) -> Bool {
+  @units is :clustered(clusters) and clusters.labels.size == keys.size and every a in 0..keys.size {
+    every b in 0..keys.size {
+      (clusters.labels[a] == clusters.labels[b]) == (keys[a] == keys[b])
+    }
+  }
+}
+
+// The units are the blocks of this length that start at the first `count` positions.
+pub spec fn Design.has_blocks(self, length: Int, count: Int) -> Bool {
+  @units is :overlapping(shape) and shape.length == length and shape.count == count
+}
+
+// The records that are left, in their order, once those in a unit have been deleted.
+pub spec fn Design.deleted_by_hand(self, unit: Int) -> [T] {
+  match @units {
+    :single => blocks.outside_block(@records, 1, unit)
+    :clustered(grouping) => clusters.without_label(@records, grouping.labels, unit)
+    :overlapping(shape) => blocks.outside_block(@records, shape.length, unit)
+  }
+}
+
+pub spec fn Design.is_resample(self, sample: [T]) -> Bool {
+  any picks: List<Int> { @is_made_of(sample, picks) }
+}
+
+// The sample is the picked units, one after another. Each is whole, apart from a last overlapping
+// block that's cut short.
+pub spec fn Design.is_made_of(self, sample: [T], picks: [Int]) -> Bool {
+  size = @records.size
+  (every pick in picks { 0 <= pick < @unit_count() }) and match @units {
+    :single => picks.size == size and identical(sample, picks.map(pick => @records[pick]))
+    :clustered(grouping) => picks.size == grouping.members.size
+      and grouping.divides(@records)
+      and identical(sample, picks.flat_map(pick => grouping.members[pick]))
+    :overlapping(shape) => sample.size == size
+      and picks.size * shape.length >= size
+      and every at, record in sample {
+        identical(
+          record,
+          @records[blocks.wrapped(picks[at / shape.length] + at % shape.length, size)],
+        )
+      }
+  }
+}
