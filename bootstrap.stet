@@ -23,6 +23,7 @@ pub type Bootstrap {
   pub readonly bias: F64,
   unit_count: Int,
 }
+  claim @replicates.size >= 2 and every replicate in @replicates { replicate.is_finite() }
 
 // Evaluates the statistic once on the original records, and once on each of `replicates` resamples.
 // Those are the ones that as many calls of `draw` would return.
@@ -33,12 +34,17 @@ pub fn Design.bootstrap<T: Copy, E>(
   replicates: Int = default_replicates,
   if_not_finite: IfNotFinite = :refuse,
 ) -> Bootstrap fails Problem | E {
+  claim if succeeds { evaluate.calls.size == 1 + replicates }
+  claim if succeeds { result.replicates.size + result.skipped == replicates }
+  claim if succeeds and if_not_finite == :refuse { result.skipped == 0 }
+  claim before evaluate<T>(_, sample) { identical(sample, @records) or @is_resample(sample) }
+
   if replicates < 2 { fail Problem.too_few_replicates }
   estimate = @estimate(statistic)
 
   var values = List<F64>()
   for index in 0..replicates {
-    value = statistic(@draw(edit rng))
+    value = evaluate(statistic, @draw(edit rng))
     if value.is_finite() {
       values.push(value)
     } else if if_not_finite == :refuse {

@@ -95,7 +95,7 @@ pub spec fn without_label<T: Exact>(records: [T], labels: [Int], label: Int) -> 
   range_list(0, labels.size).filter(at => labels[at] != label).map(at => records[at])
 }
 
-proof fn one_more_label<T: Exact>(records: [T], labels: [Int], next: Int, label: Int) {
+pub proof fn one_more_label<T: Exact>(records: [T], labels: [Int], next: Int, label: Int) {
   require labels.size < records.size
   claim identical(
     with_label(records, labels + [next], label),

@@ -169,7 +169,12 @@ fn Design.effective_units(self) -> F64 {
 
 // Returns the statistic of the original records.
 fn Design.estimate<T: Copy, E>(self, statistic: fn([T]) -> F64 fails E) -> F64 fails Problem | E {
-  estimate = statistic(@records)
+  estimate = evaluate(statistic, @records)
   if not estimate.is_finite() { fail Problem.estimate_not_finite }
   estimate
+}
+
+// Every call of a statistic goes through here, so that claims can count them.
+fn evaluate<T: Copy, E>(statistic: fn([T]) -> F64 fails E, sample: [T]) -> F64 fails E {
+  statistic(sample)
 }

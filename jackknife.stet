@@ -19,12 +19,25 @@ pub type Jackknife {
 // unreliable for a statistic that isn't smooth, such as a median.
 pub fn Design.jackknife<T: Copy, E>(self, statistic: fn([T]) -> F64 fails E) -> Jackknife
     fails Problem | E {
+  claim if succeeds { evaluate.calls.size == 1 + @unit_count() }
+  claim if succeeds { identical(result.estimate, statistic(@records)) }
+  claim if succeeds { result.replicates.size == @unit_count() }
+  claim if succeeds {
+    every unit, replicate in result.replicates { identical(replicate, statistic(@without(unit))) }
+  }
+
   estimate = @estimate(statistic)
 
   var replicates = List<F64>(), rest = @without(0)
   for unit in 0..@unit_count() {
+    invariant evaluate.calls.size == 1 + unit and replicates.size == unit
+    invariant identical(rest, @deleted_by_hand(max(unit - 1, 0)))
+    invariant every done, replicate in replicates {
+      identical(replicate, statistic(@without(done)))
+    }
+
     if unit > 0 { @leave_out_next(unit, edit rest) }
-    replicate = statistic(rest)
+    replicate = evaluate(statistic, rest)
     if not replicate.is_finite() { fail Problem.replicate_not_finite(unit) }
     replicates.push(replicate)
   }

@@ -10,7 +10,7 @@ import ./clusters { Clusters }
 import ./moments
 import ./normal
 
-part design, bootstrap, jackknife, intervals, terms
+part design, bootstrap, jackknife, intervals, terms, lemmas
 
 // Why the data can't give an answer.
 pub type Problem =

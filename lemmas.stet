@@ -1,0 +1,52 @@
+// Why two records of one cluster are drawn equally often, which proved.stet claims. Each record
+// here is its own position, so that it can be told from the others.
+
+part of resample
+
+internal proof fn drawn_equally_often(
+  design: Design<Int>,
+  keys: [Int],
+  sample: [Int],
+  a: Int,
+  b: Int,
+) {
+  require design.records == range_list(0, keys.size),
+    design.groups_by(keys),
+    design.is_resample(sample)
+  require 0 <= a < keys.size, 0 <= b < keys.size, keys[a] == keys[b]
+  claim sample.count_of(a) == sample.count_of(b)
+
+  if design.units is :clustered(grouping) {
+    prove every picks: List<Int> {
+      if design.is_made_of(sample, picks) { sample.count_of(a) == sample.count_of(b) }
+    } by {
+      drawn_once_per_pick(grouping, design.records, picks, a)
+      drawn_once_per_pick(grouping, design.records, picks, b)
+    }
+  }
+}
+
+proof fn drawn_once_per_pick(grouping: Clusters<Int>, records: [Int], picks: [Int], record: Int) {
+  require records == range_list(0, records.size),
+    grouping.divides(records),
+    0 <= record < records.size
+  require every pick in picks { 0 <= pick < grouping.members.size }
+  claim picks.flat_map(pick => grouping.members[pick]).count_of(record)
+    == picks.count_of(grouping.labels[record])
+
+  if picks.last() is some(last) {
+    drawn_once_per_pick(grouping, records, picks[..picks.size - 1], record)
+    once_in_its_cluster(records, grouping.labels, last, record)
+  }
+}
+
+proof fn once_in_its_cluster(records: [Int], labels: [Int], label: Int, record: Int) {
+  require records == range_list(0, records.size), labels.size <= records.size, record >= 0
+  claim clusters.with_label(records, labels, label).count_of(record)
+    == if record < labels.size and labels[record] == label { 1 } else { 0 }
+
+  if labels.last() is some(last) {
+    once_in_its_cluster(records, labels[..labels.size - 1], label, record)
+    clusters.one_more_label(records, labels[..labels.size - 1], last, label)
+  }
+}
