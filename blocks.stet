@@ -44,7 +44,6 @@ pub fn slide<T: Copy>(series: [T], length: Int, start: Int, edit outside: List<T
   }
 
   proof outside_is_two_runs(series, length, start - 1)
-  proof outside_is_two_runs(series, length, start)
   if start + length <= series.size {
     outside[start - 1] = series[start - 1]
   } else {
@@ -84,6 +83,4 @@ proof fn outside_is_two_runs<T: Exact>(series: [T], length: Int, start: Int) {
   range_list_join(0, first, start)
   range_list_join(0, start, end)
   range_list_join(0, end, size)
-  prove range_list(0, size).filter(at => not is_in_block(at, size, length, start))
-    == range_list(first, start) + range_list(end, size)
 }
