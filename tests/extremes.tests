@@ -1,0 +1,35 @@
+import random
+import resample { Problem }
+import ./helpers { Script }
+
+test "finite replicates of any size never give a NaN" (estimate: F64, values: List<F64>) {
+  replicates = values.filter(value => value.is_finite())
+  if not estimate.is_finite() or replicates.size < 2 { return }
+  design = resample.singly(replicates)
+
+  var script = Script.new(estimate, replicates)
+  jackknife = design.jackknife(_ => script.next())
+  expect jackknife.standard_error >= 0.0 and not jackknife.bias.is_nan()
+  if jackknife.acceleration is some(acceleration) { expect acceleration.abs() <= 1.0 / 6.0 }
+
+  var rng = random.new(1)
+  script = Script.new(estimate, replicates)
+  bootstrap = design.bootstrap(_ => script.next(), edit rng, replicates.size)
+  expect bootstrap.standard_error >= 0.0 and not bootstrap.bias.is_nan()
+
+  interval = bootstrap.bca_interval(jackknife, 0.2) catch _ { return }
+  expect interval.low.is_finite() and interval.high.is_finite() and interval.low <= interval.high
+}
+
+test "a standard error that's too large for a float is infinite" {
+  top = F64.max_value()
+  var script = Script.new(0.0, [top, -top, top, -top])
+  jackknife = resample.singly([1, 2, 3, 4]).jackknife(_ => script.next())
+  expect jackknife.standard_error == F64.infinity()
+}
+
+test "a problem's message gives its numbers" {
+  expect "{Problem.too_few_units(1)}" == "resampling needs at least 2 units, and the sample has 1"
+  expect "{Problem.unmatched_pairs(3, 2)}" == "can't pair 3 records with 2"
+  expect "{Problem.replicate_not_finite(7)}" == "the statistic is NaN or infinite on replicate 7"
+}
