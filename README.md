@@ -1,3 +1,93 @@
 # resample
 
-Bootstrap and jackknife resampling: standard errors and confidence intervals for any statistic.
+Estimates how much a statistic would vary if its data were collected again, by the bootstrap and the jackknife. You bring records of any type, a function from a sample to a number, and a random generator. You get standard errors, and percentile and bias-corrected confidence intervals.
+
+Add it to a program with `stet add FOLDER stats/resample`, where FOLDER is this one.
+
+```stet
+import random
+import stats/resample
+
+data Patient { hospital: Text, days: F64 }
+
+fn mean_stay(patients: [Patient]) -> F64 {
+  patients.sum(patient => patient.days) / F64(patients.size)
+}
+
+fn main() {
+  // These are made up: 200 patients, in 20 hospitals.
+  patients = List.filled_by(200, i => Patient { hospital: "H{i % 20}", days: F64(i % 20 + i % 3) })
+
+  design = resample.by_cluster(patients, patient => patient.hospital)
+  var rng = random.new(2027)  // The same seed gives the same results.
+  bootstrap = design.bootstrap(mean_stay, edit rng)
+  interval = bootstrap.bca_interval(design.jackknife(mean_stay), 0.95)
+
+  Console.print("mean {bootstrap.estimate.to_fixed(1)}")  // 10.5
+  Console.print("standard error {bootstrap.standard_error.to_fixed(1)}")  // 1.3
+  Console.print("from {interval.low.to_fixed(1)} to {interval.high.to_fixed(1)}")  // 7.9 to 13.0
+}
+```
+
+demo/main.stet also has latencies in blocks, and matched pairs.
+
+## Choose a design
+
+A design says which records make one *unit*, to be drawn or left out together.
+
+| Your records | Design | A unit |
+|-|-|-|
+| Are independent | `singly(records)` | One record |
+| Are two lists, matched by position | `in_pairs(first, second)` | One pair. The statistic gets a list of tuples |
+| Come in groups | `by_cluster(records, key)` | All the records with one key |
+| Are a series, and neighbors are alike | `in_blocks(series, length)` | `length` consecutive records |
+
+Blocks are `:circular` unless you pass another kind: one starts at each record, and may wrap around to the first. `:moving` blocks start only where they fit. With both, a resample's last block is cut short to keep the series' size. `:disjoint` blocks don't overlap, and are treated as clusters, so a short last one makes the size vary.
+
+## Get results
+
+| Call | Evaluates the statistic | Gives |
+|-|-|-|
+| `design.bootstrap(statistic, edit rng, replicates: 10_000)` | Once per replicate, and once more | `estimate`, `standard_error`, `bias`, `replicates` |
+| `design.jackknife(statistic)` | Once per unit, and once more | The same, and `acceleration` |
+| `bootstrap.percentile_interval(0.95)` | Never | `low` and `high` |
+| `bootstrap.bias_corrected_interval(0.95)` | Never | Efron's BC interval |
+| `bootstrap.bca_interval(jackknife, 0.95)` | Never | Efron's BCa interval, which corrects for skew too |
+| `design.draw(edit rng)`, `design.without(unit)` | Never | One sample, for a loop of your own |
+
+The numbers shown are the defaults. Records are copied into each sample, so if yours are large or can't be copied, resample their positions.
+
+Coverage is approximate. Intervals tend to be too narrow if there are few units, or if blocks are shorter than the correlation lasts or are much of the series. The jackknife, and so BCa, is unreliable for a statistic that isn't smooth, such as a median.
+
+## When there's no answer
+
+A call fails with a `resample.Problem`, which prints as a sentence. A statistic's own failure reaches you unchanged.
+
+| Problem | Cause |
+|-|-|
+| `too_few_units`, `unmatched_pairs`, `block_length_out_of_range` | Fewer than two units, lists of different sizes, or a block that's empty or the whole series |
+| `estimate_not_finite`, `replicate_not_finite` | The statistic gave a NaN or an infinity. To leave such resamples out, pass `if_not_finite: :skip` to `bootstrap`, and check its `skipped` count |
+| `confidence_out_of_range` | It isn't strictly between 0 and 1 |
+| `too_few_replicates` | There are fewer than two, or an interval's end would lie beyond the most extreme one |
+| `no_variation` | All the replicates are equal. The standard error is 0, but there's no interval |
+| `one_sided` | All the replicates are on one side of the estimate, so BC and BCa have no answer |
+| `flat_jackknife`, `too_skewed` | BCa has no answer, though the other intervals may |
+| `mismatched_jackknife` | The jackknife has another estimate or number of units than the bootstrap |
+
+## What's proved
+
+- Two records share a cluster exactly when their keys are equal. A resample is made of whole clusters, as many as the original has.
+- Each pair that's drawn is one of your pairs.
+- A resample of circular or moving blocks is as long as the series, and is made of runs of consecutive records.
+- The bootstrap gives the statistic nothing but your records and such resamples.
+- Each jackknife replicate is the statistic of your records, in their order, with one unit deleted, and each unit has one.
+- A bootstrap or jackknife that succeeds has evaluated the statistic once per replicate, and once more.
+- A design is refused only for the causes in the first row above.
+
+The proofs are checked for the record types in proved.stet, the demo and the benchmark.
+
+The rest is only tested: that units are picked evenly, that a seed repeats every result exactly, the formulas for errors, bias and intervals, and the other refusals. The tests compare with formulas worked by hand, with a textbook's example, and with the truth in simulated studies.
+
+## Speed
+
+On one core, with a mean as the statistic, 1,000 resamples of a million numbers take about 6 s singly, and 1 s in clusters or blocks. A jackknife of 100,000 numbers takes 0.5 s, and its time grows with the square of the size. Only one sample is in memory at a time. bench/main.stet measures these.

@@ -1,5 +1,16 @@
 // Bootstrap and jackknife resampling, which estimate how much a statistic would vary if its data
 // were collected again.
+//
+// Start with a Design, from `singly`, `in_pairs`, `by_cluster` or `in_blocks`. Its `bootstrap` and
+// `jackknife` take the statistic, which is any function from a sample to a number.
+//
+//     design = resample.by_cluster(patients, patient => patient.hospital)
+//     var rng = random.new(2027)
+//     bootstrap = design.bootstrap(mean_stay, edit rng)
+//     interval = bootstrap.bca_interval(design.jackknife(mean_stay), 0.95)
+//
+// Coverage is approximate, and the jackknife is unreliable for a median or any other statistic that
+// isn't smooth.
 
 pub module
 
