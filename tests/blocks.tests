@@ -1,6 +1,6 @@
 import random
 import resample { BlockKind }
-import ./helpers { fingerprint, mean, numbered, plug_in_variance, spatial_scores }
+import ./helpers { fingerprint, mean, numbered, plug_in_variance, skewness, spatial_scores }
 
 // Lists the positions in each block, straight from the definition of its kind.
 fn all_blocks(size: Int, length: Int, kind: BlockKind) -> List<List<Int>> {
@@ -55,14 +55,60 @@ fn summary(jackknife: resample.Jackknife) -> (F64, F64, F64?) {
   (jackknife.standard_error, jackknife.bias, jackknife.acceleration)
 }
 
+fn block_means(series: [F64], length: Int, kind: BlockKind) -> List<F64> {
+  all_blocks(series.size, length, kind).map(block => mean(block.map(at => series[at])))
+}
+
 // For a mean, the block jackknife's variance is l / (n - l) times the variance of the block means.
 test "the block jackknife of a mean gives the overlapping batch means estimate" {
   kind = each(BlockKind.circular, :moving)
-  block_means = all_blocks(26, 4, kind).map(block => mean(block.map(at => spatial_scores[at])))
-  expected = (plug_in_variance(block_means) * 4.0 / 22.0).sqrt()
+  expected = (plug_in_variance(block_means(spatial_scores, 4, kind)) * 4.0 / 22.0).sqrt()
 
   jackknife = resample.in_blocks(spatial_scores, 4, kind).jackknife(mean)
   expect jackknife.standard_error.is_near(expected, 1e-12)
+}
+
+// The square of a mean is too large by the mean's variance, on average.
+test "in circular blocks, the bias of a squared mean is the mean's variance" {
+  length = each(1..26)
+  spread = plug_in_variance(block_means(spatial_scores, length, :circular))
+  jackknife = resample.in_blocks(spatial_scores, length).jackknife(sample => mean(sample).powi(2))
+  expect jackknife.bias.is_near(spread * F64(length) / F64(26 - length), 1e-9)
+}
+
+// Records near the ends are in fewer blocks, so the blocks' mean isn't the series' mean.
+test "in moving blocks, the bias of a mean is how far it's above the mean of the blocks" {
+  length = each(1..26)
+  expected = mean(spatial_scores) - mean(block_means(spatial_scores, length, :moving))
+  jackknife = resample.in_blocks(spatial_scores, length, :moving).jackknife(mean)
+  expect jackknife.bias.is_near(expected, 1e-11)
+}
+
+// For a mean, Efron's acceleration is a sixth of the skewness of the bootstrap's distribution. This
+// lists every resample that there is, so it shares no formula with the jackknife.
+test "the acceleration of a mean in blocks is a sixth of the skewness of all its resamples" {
+  kind = each(BlockKind.circular, :moving)
+  (size, length) = each((8, 2), (9, 3), (12, 4), (10, 5))
+  series = spatial_scores[..size]
+  blocks = all_blocks(size, length, kind).map(block => block.map(at => series[at]))
+
+  var resamples = [List<F64>()].list()
+  for _ in 0..size / length {
+    resamples = resamples.flat_map(start => blocks.map(block => start + block))
+  }
+
+  expected = skewness(resamples.map(sample => mean(sample))) / 6.0
+  jackknife = resample.in_blocks(series, length, kind).jackknife(mean)
+  expect jackknife.acceleration is some(acceleration) and acceleration.is_near(expected, 1e-12)
+}
+
+// The skewness of a mean of k independent blocks is that of one block, over the root of k.
+test "the acceleration counts a part of a block, if the length doesn't divide the series" {
+  kind = each(BlockKind.circular, :moving)
+  length = each(3, 4, 7, 20)
+  expected = skewness(block_means(spatial_scores, length, kind)) / (26.0 / F64(length)).sqrt() / 6.0
+  jackknife = resample.in_blocks(spatial_scores, length, kind).jackknife(mean)
+  expect jackknife.acceleration is some(acceleration) and acceleration.is_near(expected, 1e-12)
 }
 
 test "a block has to hold some of the records, but not all" {

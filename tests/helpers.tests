@@ -12,6 +12,11 @@ pub fn plug_in_variance(values: [F64]) -> F64 {
   mean(values.map(value => (value - center) * (value - center)))
 }
 
+pub fn skewness(values: [F64]) -> F64 {
+  center = mean(values)
+  mean(values.map(value => (value - center).powi(3))) / plug_in_variance(values).pow(1.5)
+}
+
 // A statistic that changes if any record is added, lost or moved.
 pub fn fingerprint(records: [Int]) -> F64 {
   var hash = 1
