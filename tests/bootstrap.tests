@@ -1,5 +1,5 @@
 import random
-import resample
+import resample { IfNotFinite, Problem }
 import ./helpers { Script, fingerprint, mean, numbered, plug_in_variance, spatial_scores }
 
 test "each record of a resample is picked by the next random number" (seed: u64) {
@@ -85,3 +85,59 @@ test "skipping still has to leave two replicates" {
   design = resample.singly([1, 2])
   expect design.bootstrap(_ => script.next(), edit rng, 3, :skip) fails :too_few_replicates
 }
+
+// How a bootstrap of two records ends, if its statistic gives these values and then fails.
+fn outcome(values: [F64], edit rng: random.Rng, replicates: Int, rule: IfNotFinite) -> Text {
+  var script = Script.new(values[0], values[1..]), evaluations = 0
+  _ = resample.singly([1, 2]).bootstrap(_ => {
+    evaluations += 1
+    if evaluations > values.size { fail NoOnes {} }
+    script.next()
+  }, edit rng, replicates, rule) catch e {
+    return match e {
+      Problem(problem) => "{problem}"
+      NoOnes(_) => "its own failure"
+    }
+  }
+
+  "success"
+}
+
+test "the generator is left after the last draw, however the bootstrap ends" (seed: u64) {
+  nan = F64.nan()
+  (values, replicates, rule, ending, draws) = each(
+    ([1.0, 1.0, 2.0, 3.0].list(), 3, IfNotFinite.refuse, "success", 3),
+    ([1.0, nan, 2.0, nan, nan, 3.0, nan].list(), 6, IfNotFinite.skip, "success", 6),
+    ([1.0, 1.0, nan].list(), 9, IfNotFinite.refuse, "{Problem.replicate_not_finite(1)}", 2),
+    ([1.0, nan, 2.0, nan].list(), 3, IfNotFinite.skip, "{Problem.too_few_replicates}", 3),
+    ([1.0, nan, 2.0].list(), 9, IfNotFinite.skip, "its own failure", 3),
+    ([1.0].list(), 9, IfNotFinite.refuse, "its own failure", 1),
+    ([nan].list(), 9, IfNotFinite.skip, "{Problem.estimate_not_finite}", 0),
+    ([1.0].list(), 1, IfNotFinite.refuse, "{Problem.too_few_replicates}", 0),
+  )
+
+  var rng = random.new(seed), by_hand = random.new(seed)
+  expect outcome(values, edit rng, replicates, rule) == ending
+  for _ in 0..2 * draws { _ = by_hand.below(2) }
+  expect rng.next() == by_hand.next()
+}
+
+test "skipping a resample doesn't change the ones after it" (seed: u64) {
+  design = resample.singly(numbered(6))
+  var rng = random.new(seed), same = random.new(seed)
+  all = design.bootstrap(fingerprint, edit same, replicates: 100)
+  odd = design.bootstrap(
+    sample => {
+      value = fingerprint(sample)
+      if is_odd(value) or sample == design.records { value } else { F64.nan() }
+    },
+    edit rng,
+    replicates: 100,
+    if_not_finite: :skip,
+  )
+
+  expect odd.replicates == all.replicates.filter(value => is_odd(value) or value == all.estimate)
+  expect odd.skipped > 0
+}
+
+fn is_odd(value: F64) -> Bool { value.floor_mod(2.0) == 1.0 }
