@@ -136,3 +136,35 @@ test "BCa refuses a skew that would send an end to the opposite tail" {
   jackknife = jackknife_of(998.5, [999.0, 999.0, 999.0, 0.0])
   expect bootstrap_of(998.5, ranks(999)).bca_interval(jackknife, 1.0 - 1e-15) fails :too_skewed
 }
+
+test "each kind of interval is at 95% unless it's told otherwise" {
+  bootstrap = bootstrap_of(550.5, ranks(999))
+  jackknife = jackknife_of(550.5, [560.0, 555.0, 554.0, 530.0])
+  expect bootstrap.percentile_interval() == bootstrap.percentile_interval(0.95)
+  expect bootstrap.bias_corrected_interval() == bootstrap.bias_corrected_interval(0.95)
+  expect bootstrap.bca_interval(jackknife) == bootstrap.bca_interval(jackknife, 0.95)
+}
+
+// Like `bootstrap_of`, but each replicate comes after a resample that's skipped.
+fn half_skipped(estimate: F64, replicates: [F64]) -> Bootstrap {
+  values = replicates.flat_map(replicate => [F64.nan(), replicate].list())
+  var rng = random.new(1), script = Script.new(estimate, values)
+  resample.singly([1, 2, 3, 4]).bootstrap(_ => script.next(), edit rng, values.size, :skip)
+}
+
+// These are the ends that the tests above expect when nothing is skipped.
+test "skipped resamples count neither in a rank nor in a bias correction" {
+  bootstrap = half_skipped(600.5, ranks(999))
+  jackknife = jackknife_of(600.5, [610.0, 605.0, 604.0, 580.0])
+  expect bootstrap.skipped == 999
+  expect has_ends(bootstrap.percentile_interval(0.9), 50.0, 950.0)
+  expect has_ends(bootstrap.bias_corrected_interval(0.9), 128.1772588826, 984.4056812924)
+  expect has_ends(bootstrap.bca_interval(jackknife, 0.9), 161.4927264314, 994.1319771491)
+}
+
+test "skipped resamples don't save an interval from being refused" {
+  expect has_ends(half_skipped(2.0, ranks(39)).percentile_interval(), 1.0, 39.0)
+  expect half_skipped(2.0, ranks(38)).percentile_interval() fails :too_few_replicates
+  expect half_skipped(each(0.0, 100.0), ranks(99)).bias_corrected_interval() fails :one_sided
+  expect half_skipped(2.0, [2.0; 99]).percentile_interval() fails :no_variation
+}
