@@ -1,5 +1,5 @@
 import random
-import resample { Problem }
+import resample
 import ./helpers { Script }
 
 test "finite replicates of any size never give a NaN" (estimate: F64, values: List<F64>) {
@@ -26,10 +26,4 @@ test "a standard error that's too large for a float is infinite" {
   var script = Script.new(0.0, [top, -top, top, -top])
   jackknife = resample.singly([1, 2, 3, 4]).jackknife(_ => script.next())
   expect jackknife.standard_error == F64.infinity()
-}
-
-test "a problem's message gives its numbers" {
-  expect "{Problem.too_few_units(1)}" == "resampling needs at least 2 units, and the sample has 1"
-  expect "{Problem.unmatched_pairs(3, 2)}" == "can't pair 3 records with 2"
-  expect "{Problem.replicate_not_finite(7)}" == "the statistic is NaN or infinite on replicate 7"
 }

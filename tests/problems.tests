@@ -1,0 +1,25 @@
+import resample { Problem }
+
+test "each problem prints its own sentence" {
+  (problem, sentence) = each(
+    (Problem.too_few_units(1), "resampling needs at least 2 units, and the sample has 1"),
+    (Problem.unmatched_pairs(3, 2), "can't pair 3 records with 2"),
+    (
+      Problem.block_length_out_of_range,
+      "a block has to hold at least one record, and not all of them",
+    ),
+    (Problem.too_few_replicates, "the bootstrap needs more replicates"),
+    (Problem.estimate_not_finite, "the statistic is NaN or infinite on the original records"),
+    (Problem.replicate_not_finite(7), "the statistic is NaN or infinite on replicate 7"),
+    (Problem.confidence_out_of_range, "the confidence has to be between 0 and 1, such as 0.95"),
+    (Problem.no_variation, "the statistic is the same on every replicate"),
+    (Problem.one_sided, "every replicate is on the same side of the estimate"),
+    (Problem.mismatched_jackknife, "the jackknife isn't of the bootstrap's statistic and design"),
+    (Problem.flat_jackknife, "the statistic is the same whichever unit is left out"),
+    (Problem.too_skewed, "the statistic is too skewed for a BCa interval at this confidence"),
+  )
+
+  expect "{problem}" == sentence
+}
+
+test "no two problems print alike" (a: Problem, b: Problem) { expect ("{a}" == "{b}") == (a == b) }
