@@ -109,9 +109,18 @@ pub fn Design.unit_count(self) -> Int {
 // Returns one resample, whose units are drawn with replacement.
 pub fn Design.draw(self, edit rng: random.Rng) -> List<T> {
   claim @is_resample(result)
+  claim @is_made_of(result, @next_picks(old rng))
+  claim identical(rng, @after_picks(old rng, @pick_count()))
 
   count = @unit_count()
-  @gather(List.filled_by(@units_per_resample(), _ => rng.below(count)))
+  picks = List.filled_by(@units_per_resample(), done => {
+    invariant identical(rng, @after_picks(old rng, done))
+
+    rng.below(count)
+  })
+
+  prove identical(picks, @next_picks(old rng))
+  @gather(picks)
 }
 
 fn Design.gather(self, picks: [Int]) -> List<T> {

@@ -1,22 +1,28 @@
-// The terms in which the package's claims are written. None of this is compiled.
+// The terms in which the package's claims are written. None of this is run.
 
 part of resample
 
 // Each record is a unit of its own.
-pub spec fn Design.is_single(self) -> Bool { @units is :single }
+pub spec fn Design.is_single(self) -> Bool { @units is :single and @unit_count() == @records.size }
 
 // The units are the groups of records whose keys are equal.
 pub spec fn Design.groups_by<T: Copy, K: Exact + Equal>(self, keys: [K]) -> Bool {
-  @units is :clustered(clusters) and clusters.labels.size == keys.size and every a in 0..keys.size {
-    every b in 0..keys.size {
-      (clusters.labels[a] == clusters.labels[b]) == (keys[a] == keys[b])
+  @units is :clustered(clusters)
+    and @unit_count() == clusters.members.size
+    and clusters.labels.size == keys.size
+    and every a in 0..keys.size {
+      every b in 0..keys.size {
+        (clusters.labels[a] == clusters.labels[b]) == (keys[a] == keys[b])
+      }
     }
-  }
 }
 
 // The units are the blocks of this length that start at the first `count` positions.
 pub spec fn Design.has_blocks(self, length: Int, count: Int) -> Bool {
-  @units is :overlapping(shape) and shape.length == length and shape.count == count
+  @units is :overlapping(shape)
+    and shape.length == length
+    and shape.count == count
+    and @unit_count() == count
 }
 
 // The records that are left, in their order, once those in a unit have been deleted.
@@ -50,4 +56,30 @@ pub spec fn Design.is_made_of(self, sample: [T], picks: [Int]) -> Bool {
         )
       }
   }
+}
+
+// How many units a resample takes. That's enough overlapping blocks to cover the series.
+pub spec fn Design.pick_count(self) -> Int {
+  match @units {
+    :single => @records.size
+    :clustered(grouping) => grouping.members.size
+    :overlapping(shape) => (@records.size + shape.length - 1) / shape.length
+  }
+}
+
+// The units that a generator picks for its next resample.
+pub spec fn Design.next_picks(self, rng: random.Rng) -> [Int] {
+  range_list(0, @pick_count()).map(done => @pick(@after_picks(rng, done)).0)
+}
+
+// The generator once it has picked this many units, and done nothing else.
+pub spec fn Design.after_picks(self, rng: random.Rng, count: Int) -> random.Rng {
+  if count <= 0 { rng } else { @pick(@after_picks(rng, count - 1)).1 }
+}
+
+// The unit that a generator picks next, and the generator afterward. A spec can't edit one.
+fn Design.pick(self, rng: random.Rng) -> (Int, random.Rng) {
+  var later = copy rng
+  unit = later.below(@unit_count())
+  (unit, later)
 }
