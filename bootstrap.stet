@@ -38,12 +38,28 @@ pub fn Design.bootstrap<T: Copy, E>(
   claim if succeeds { result.replicates.size + result.skipped == replicates }
   claim if succeeds and if_not_finite == :refuse { result.skipped == 0 }
   claim before evaluate<T>(_, sample) { identical(sample, @records) or @is_resample(sample) }
+  claim if succeeds { identical(result.estimate, statistic(@records)) }
+  claim if succeeds {
+    identical(
+      result.replicates,
+      @drawn_values(statistic, old rng, replicates).filter(value => value.is_finite()),
+    )
+  }
+
+  // However the call ends, the generator has made one draw for each resample that was evaluated.
+  claim identical(rng, @after_draws(old rng, evaluate.calls.size - 1))
 
   if replicates < 2 { fail Problem.too_few_replicates }
   estimate = @estimate(statistic)
 
   var values = List<F64>()
   for index in 0..replicates {
+    invariant evaluate.calls.size == 1 + index and identical(rng, @after_draws(old rng, index))
+    invariant identical(
+      values,
+      @drawn_values(statistic, old rng, index).filter(value => value.is_finite()),
+    )
+
     value = evaluate(statistic, @draw(edit rng))
     if value.is_finite() {
       values.push(value)

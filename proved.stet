@@ -41,3 +41,16 @@ pub fn run_bootstrap(
 ) -> Bootstrap {
   design.bootstrap(statistic, edit rng, replicates, if_not_finite)
 }
+
+pub data Refusal {}
+
+// A statistic may have a failure of its own.
+pub fn run_failing_bootstrap(
+  design: Design<Int>,
+  statistic: fn([Int]) -> F64 fails Refusal,
+  edit rng: random.Rng,
+  replicates: Int,
+  if_not_finite: resample.IfNotFinite,
+) -> Bootstrap {
+  design.bootstrap(statistic, edit rng, replicates, if_not_finite)
+}

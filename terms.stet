@@ -83,3 +83,23 @@ fn Design.pick(self, rng: random.Rng) -> (Int, random.Rng) {
   unit = later.below(@unit_count())
   (unit, later)
 }
+
+// The generator once it has drawn this many resamples, and done nothing else.
+pub spec fn Design.after_draws(self, rng: random.Rng, count: Int) -> random.Rng {
+  if count <= 0 { rng } else { @after_picks(@after_draws(rng, count - 1), @pick_count()) }
+}
+
+// The statistic of each of a generator's next `count` resamples, whether or not it's finite.
+pub spec fn Design.drawn_values<T: Copy, E>(
+  self,
+  statistic: fn([T]) -> F64 fails E,
+  rng: random.Rng,
+  count: Int,
+) -> [F64] {
+  range_list(0, count).map(done => statistic(@next_resample(@after_draws(rng, done))))
+}
+
+fn Design.next_resample(self, rng: random.Rng) -> List<T> {
+  var later = copy rng
+  @draw(edit later)
+}
