@@ -23,6 +23,7 @@ pub type Bootstrap {
   pub readonly bias: F64,
   unit_count: Int,
 }
+  claim @estimate.is_finite()
   claim @replicates.size >= 2 and every replicate in @replicates { replicate.is_finite() }
 
 // Evaluates the statistic once on the original records, and once on each of `replicates` resamples.
@@ -48,6 +49,17 @@ pub fn Design.bootstrap<T: Copy, E>(
 
   // However the call ends, the generator has made one draw for each resample that was evaluated.
   claim identical(rng, @after_draws(old rng, evaluate.calls.size - 1))
+
+  // If the statistic has no failure of its own, these are the only causes of a refusal.
+  spec kept =
+    @drawn_values(statistic, old rng, max(replicates, 0)).count(value => value.is_finite())
+  claim if E is nothing {
+    succeeds
+      == (replicates >= 2
+        and statistic(@records).is_finite()
+        and kept >= 2
+        and (kept == replicates or if_not_finite == :skip))
+  }
 
   if replicates < 2 { fail Problem.too_few_replicates }
   estimate = @estimate(statistic)

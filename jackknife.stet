@@ -26,6 +26,13 @@ pub fn Design.jackknife<T: Copy, E>(self, statistic: fn([T]) -> F64 fails E) -> 
     every unit, replicate in result.replicates { identical(replicate, statistic(@without(unit))) }
   }
 
+  // If the statistic has no failure of its own, these are the only causes of a refusal.
+  claim if E is nothing {
+    succeeds
+      == (statistic(@records).is_finite()
+        and every unit in 0..@unit_count() { statistic(@without(unit)).is_finite() })
+  }
+
   estimate = @estimate(statistic)
 
   var replicates = List<F64>(), rest = @without(0)

@@ -45,6 +45,13 @@ pub fn run_bootstrap(
 pub data Refusal {}
 
 // A statistic may have a failure of its own.
+pub fn run_failing_jackknife(
+  design: Design<Int>,
+  statistic: fn([Int]) -> F64 fails Refusal,
+) -> Jackknife {
+  design.jackknife(statistic)
+}
+
 pub fn run_failing_bootstrap(
   design: Design<Int>,
   statistic: fn([Int]) -> F64 fails Refusal,
