@@ -75,14 +75,19 @@ fn Bootstrap.check_variation(self) fails Problem {
 }
 
 fn Bootstrap.interval_between(self, low_level: F64, high_level: F64) -> Interval fails Problem {
-  positions = [@position_of(low_level), @position_of(high_level)]
-  ends = sorted.quantiles(@replicates, positions) else panic("the replicates are finite")
-  Interval { low: ends[0], high: ends[1] }
+  low_position = @position_of(low_level)
+  high_position = @position_of(high_level)
+  ascending = quantiles.in_order(@replicates)
+  low = quantiles.at(ascending, low_position)
+  high = quantiles.at(ascending, high_position)
+  Interval { low, high }
 }
 
 // Returns where a quantile lies among the sorted replicates, from 0 for the least to 1 for the
 // greatest. On average, the kth of B replicates has k / (B + 1) of the distribution below it.
 fn Bootstrap.position_of(self, level: F64) -> F64 fails Problem {
+  claim if succeeds { 0.0 <= result <= 1.0 }
+
   count = F64(@replicates.size)
 
   // Rounding keeps a rank that's meant to be 1, as for 90% of 19 replicates, from falling short.
@@ -90,5 +95,8 @@ fn Bootstrap.position_of(self, level: F64) -> F64 fails Problem {
 
   // The most extreme replicate can't stand in for one beyond it: the interval would be too short.
   if not (1.0 <= rank <= count) { fail :too_few_replicates }
+  prove count - 1.0 >= 0.5
+  prove 0.0 <= rank - 1.0
+  prove rank - 1.0 <= count - 1.0
   (rank - 1.0) / (count - 1.0)
 }

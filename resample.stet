@@ -15,11 +15,11 @@
 pub module
 
 import random
-import sorted
 import ./blocks
 import ./clusters { Clusters }
 import ./moments
 import ./normal
+import ./quantiles
 
 part design, bootstrap, jackknife, intervals, terms, lemmas
 

@@ -1,0 +1,25 @@
+import random
+import sorted
+
+fn agrees_with_sorted(values: [F64], position: F64) -> Bool {
+  sorted.quantiles(values, [position]) is some([expected])
+    and at(in_order(values), position) == expected
+}
+
+test "quantiles are exactly those of `sorted.quantiles`" (seed: u64) {
+  var rng = random.new(seed)
+  values = List.filled_by(each(2, 3, 39, 1000), _ => rng.normal().round_to(rng.between(0, 15)))
+  for step in 0..=38 {
+    expect agrees_with_sorted(values, F64(step) / 38.0)
+    expect agrees_with_sorted(values, rng.float())
+  }
+}
+
+test "they agree at the extremes of the floats too" (step: u8) {
+  top = F64.max_value()
+  tiny = (0.0).nextafter(1.0)
+  extremes = [-top, -top / 3.0, -1.0, -3.0 * tiny, 0.0, tiny, 1.0, (1.0).nextafter(2.0), top]
+  for a in extremes {
+    for b in extremes { expect agrees_with_sorted([a, b], F64(step) / 255.0) }
+  }
+}
