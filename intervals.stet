@@ -9,6 +9,13 @@ pub fn Interval.contains(self, value: F64) -> Bool { @low <= value <= @high }
 
 // Returns the interval that leaves an equal share of the replicates on each side.
 pub fn Bootstrap.percentile_interval(self, confidence: F64 = 0.95) -> Interval fails Problem {
+  claim if succeeds { @encloses(result) }
+  claim if @percentile_levels(confidence) returns levels {
+    succeeds and @has_ends_at(result, levels)
+  }
+
+  claim if @percentile_levels(confidence) fails problem { fails problem }
+
   tail = tail_probability(confidence)
   @check_variation()
   @interval_between(tail, 1.0 - tail)
@@ -75,18 +82,33 @@ fn Bootstrap.check_variation(self) fails Problem {
 }
 
 fn Bootstrap.interval_between(self, low_level: F64, high_level: F64) -> Interval fails Problem {
+  claim succeeds == (@reaches(low_level) and @reaches(high_level))
+  claim if fails { fails :too_few_replicates }
+  claim if succeeds { @encloses(result) }
+  claim if succeeds { @has_ends_at(result, (low_level, high_level)) }
+
   low_position = @position_of(low_level)
   high_position = @position_of(high_level)
   ascending = quantiles.in_order(@replicates)
   low = quantiles.at(ascending, low_position)
   high = quantiles.at(ascending, high_position)
-  Interval { low, high }
+  proof is_quantile_at(self, ascending, low_level, low_position, low)
+  proof is_quantile_at(self, ascending, high_level, high_position, high)
+
+  // Rounding isn't known to keep the order of two levels that are almost equal.
+  if low <= high { Interval { low, high } } else { Interval { low: high, high: low } }
 }
 
 // Returns where a quantile lies among the sorted replicates, from 0 for the least to 1 for the
 // greatest. On average, the kth of B replicates has k / (B + 1) of the distribution below it.
 fn Bootstrap.position_of(self, level: F64) -> F64 fails Problem {
   claim if succeeds { 0.0 <= result <= 1.0 }
+  claim if succeeds {
+    (result * F64(@replicates.size - 1) + 1.0 - @rank_of(level)).abs() <= @rounding() / 2.0
+  }
+
+  claim succeeds == @reaches(level)
+  claim if fails { fails :too_few_replicates }
 
   count = F64(@replicates.size)
 

@@ -1,8 +1,9 @@
-// Why two records of one cluster are drawn equally often, which proved.stet claims. Each record
-// here is its own position, so that it can be told from the others.
+// The lemmas behind the package's longer proofs.
 
 part of resample
 
+// Two records of one cluster are drawn equally often, as proved.stet claims. Each record here is
+// its own position, so that it can be told from the others.
 internal proof fn drawn_equally_often(
   design: Design<Int>,
   keys: [Int],
@@ -49,4 +50,32 @@ proof fn once_in_its_cluster(records: [Int], labels: [Int], label: Int, record: 
     once_in_its_cluster(records, labels[..labels.size - 1], label, record)
     clusters.one_more_label(records, labels[..labels.size - 1], last, label)
   }
+}
+
+// Restates what `quantiles.at` claims of sorted values and a position, for replicates and a level.
+proof fn is_quantile_at(
+  bootstrap: Bootstrap,
+  ascending: [F64],
+  level: F64,
+  position: F64,
+  value: F64,
+) {
+  spec size = bootstrap.replicates.size
+  spec rank = position * F64(size - 1) + 1.0
+
+  require is_permutation(ascending, bootstrap.replicates),
+    0.0 <= position <= 1.0,
+    bootstrap.reaches(level)
+  require (rank - bootstrap.rank_of(level)).abs() <= bootstrap.rounding() / 2.0
+  require F64(ascending.count(x => x < value)) <= rank + F64(size) * 1e-15
+  require F64(ascending.count(x => x <= value)) >= rank - 1.0 - F64(size) * 1e-15
+
+  claim bootstrap.is_quantile(value, level)
+
+  prove ascending.count(x => x < value) == bootstrap.replicates.count(x => x < value)
+  prove ascending.count(x => x <= value) == bootstrap.replicates.count(x => x <= value)
+  prove 0.0 <= rank <= F64(size) * 1.001
+  prove -1.0 <= bootstrap.rank_of(level) <= 1e18
+  prove rank + F64(size) * 1e-15 <= bootstrap.rank_of(level) + bootstrap.rounding()
+  prove rank - 1.0 - F64(size) * 1e-15 >= bootstrap.rank_of(level) - 1.0 - bootstrap.rounding()
 }

@@ -21,7 +21,7 @@ import ./moments
 import ./normal
 import ./quantiles
 
-part design, bootstrap, jackknife, intervals, terms, lemmas
+part design, bootstrap, jackknife, intervals, terms, interval_terms, lemmas
 
 // Why the data can't give an answer.
 pub type Problem =

@@ -1,0 +1,53 @@
+// The terms in which the claims about intervals are written. A level is the share of the
+// bootstrap's distribution that's below an end.
+
+part of resample
+
+// The interval's ends are finite and in order, and neither is beyond the replicates.
+pub spec fn Bootstrap.encloses(self, interval: Interval) -> Bool {
+  interval.low.is_finite()
+    and interval.high.is_finite()
+    and interval.low <= interval.high
+    and (any replicate in @replicates { replicate <= interval.low })
+    and (any replicate in @replicates { replicate >= interval.high })
+}
+
+// The interval has an end at each level.
+pub spec fn Bootstrap.has_ends_at(self, interval: Interval, levels: (F64, F64)) -> Bool {
+  (@is_quantile(interval.low, levels.0) and @is_quantile(interval.high, levels.1))
+    or (@is_quantile(interval.low, levels.1) and @is_quantile(interval.high, levels.0))
+}
+
+// The value is between the two sorted replicates whose ranks are on either side of the level's.
+pub spec fn Bootstrap.is_quantile(self, value: F64, level: F64) -> Bool {
+  F64(@replicates.count(replicate => replicate < value)) <= @rank_of(level) + @rounding()
+    and F64(@replicates.count(replicate => replicate <= value))
+      >= @rank_of(level) - 1.0 - @rounding()
+}
+
+// The least replicate has rank 1. Skipped resamples have none.
+pub spec fn Bootstrap.rank_of(self, level: F64) -> F64 {
+  (level * (F64(@replicates.size) + 1.0)).round_to(9)
+}
+
+// How far rounding may move a rank.
+pub spec fn Bootstrap.rounding(self) -> F64 { F64(@replicates.size) * 1e-14 }
+
+// The level's rank isn't beyond the least or the greatest replicate's.
+pub spec fn Bootstrap.reaches(self, level: F64) -> Bool {
+  1.0 <= @rank_of(level) <= F64(@replicates.size)
+}
+
+pub spec fn Bootstrap.varies(self) -> Bool {
+  any replicate in @replicates { replicate != @replicates[0] }
+}
+
+// The levels of a percentile interval's ends, or why it has none.
+pub spec fn Bootstrap.percentile_levels(self, confidence: F64) -> (F64, F64) fails Problem {
+  if not (0.0 < confidence < 1.0) { fail :confidence_out_of_range }
+  if not @varies() { fail :no_variation }
+
+  tail = (1.0 - confidence) / 2.0
+  if not (@reaches(tail) and @reaches(1.0 - tail)) { fail :too_few_replicates }
+  (tail, 1.0 - tail)
+}
