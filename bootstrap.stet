@@ -39,6 +39,7 @@ pub fn Design.bootstrap<T: Copy, E>(
   claim if succeeds { result.replicates.size + result.skipped == replicates }
   claim if succeeds and if_not_finite == :refuse { result.skipped == 0 }
   claim before evaluate<T>(_, sample) { identical(sample, @records) or @is_resample(sample) }
+  claim if succeeds { result.unit_count == @unit_count() }
   claim if succeeds { identical(result.estimate, statistic(@records)) }
   claim if succeeds {
     identical(

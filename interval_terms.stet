@@ -51,3 +51,40 @@ pub spec fn Bootstrap.percentile_levels(self, confidence: F64) -> (F64, F64) fai
   if not (@reaches(tail) and @reaches(1.0 - tail)) { fail :too_few_replicates }
   (tail, 1.0 - tail)
 }
+
+// The levels of a BCa interval's ends, or why it has none.
+pub spec fn Bootstrap.bca_levels(self, jackknife: Jackknife, confidence: F64) -> (F64, F64)
+    fails Problem {
+  is_matched = jackknife.estimate == @estimate and jackknife.replicates.size == @unit_count
+  if not is_matched { fail :mismatched_jackknife }
+  if not @varies() { fail :no_variation }
+  acceleration = jackknife.acceleration else fail :flat_jackknife
+  @efron_levels(confidence, acceleration)
+}
+
+// The levels that Efron's formula gives, or why it gives none. BC's acceleration is 0.
+pub spec fn Bootstrap.efron_levels(self, confidence: F64, acceleration: F64) -> (F64, F64)
+    fails Problem {
+  if not (0.0 < confidence < 1.0) { fail :confidence_out_of_range }
+  if not @varies() { fail :no_variation }
+  if not (0.0 < @share_below() < 1.0) { fail :one_sided }
+
+  z = normal.quantile((1.0 - confidence) / 2.0)
+  z0 = normal.quantile(@share_below())
+  (low, high) = (z0 + z, z0 + -z)
+  if 1.0 - acceleration * low <= 0.0 or 1.0 - acceleration * high <= 0.0 { fail :too_skewed }
+
+  levels = (
+    normal.cumulative(z0 + low / (1.0 - acceleration * low)),
+    normal.cumulative(z0 + high / (1.0 - acceleration * high)),
+  )
+  if not (@reaches(levels.0) and @reaches(levels.1)) { fail :too_few_replicates }
+  levels
+}
+
+// The share of the replicates that are below the estimate, with half of those that equal it.
+pub spec fn Bootstrap.share_below(self) -> F64 {
+  below = F64(@replicates.count(replicate => replicate < @estimate))
+  tied = F64(@replicates.count(replicate => replicate == @estimate))
+  (below + tied / 2.0) / F64(@replicates.size)
+}

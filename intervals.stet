@@ -24,6 +24,13 @@ pub fn Bootstrap.percentile_interval(self, confidence: F64 = 0.95) -> Interval f
 // Returns Efron's BC interval, which moves the percentile interval's ends to allow for replicates
 // that fall more often on one side of the estimate than on the other.
 pub fn Bootstrap.bias_corrected_interval(self, confidence: F64 = 0.95) -> Interval fails Problem {
+  claim if succeeds { @encloses(result) }
+  claim if @efron_levels(confidence, 0.0) returns levels {
+    succeeds and @has_ends_at(result, levels)
+  }
+
+  claim if @efron_levels(confidence, 0.0) fails problem { fails problem }
+
   @corrected_interval(confidence, 0.0)
 }
 
@@ -31,6 +38,13 @@ pub fn Bootstrap.bias_corrected_interval(self, confidence: F64 = 0.95) -> Interv
 // the same design and statistic.
 pub fn Bootstrap.bca_interval(self, jackknife: Jackknife, confidence: F64 = 0.95) -> Interval
     fails Problem {
+  claim if succeeds { @encloses(result) }
+  claim if @bca_levels(jackknife, confidence) returns levels {
+    succeeds and @has_ends_at(result, levels)
+  }
+
+  claim if @bca_levels(jackknife, confidence) fails problem { fails problem }
+
   if jackknife.estimate != @estimate or jackknife.replicates.size != @unit_count {
     fail :mismatched_jackknife
   }
@@ -43,6 +57,13 @@ pub fn Bootstrap.bca_interval(self, jackknife: Jackknife, confidence: F64 = 0.95
 
 fn Bootstrap.corrected_interval(self, confidence: F64, acceleration: F64) -> Interval
     fails Problem {
+  claim if succeeds { @encloses(result) }
+  claim if @efron_levels(confidence, acceleration) returns levels {
+    succeeds and @has_ends_at(result, levels)
+  }
+
+  claim if @efron_levels(confidence, acceleration) fails problem { fails problem }
+
   z = normal.quantile(tail_probability(confidence))
   @check_variation()
   z0 = @median_bias()
