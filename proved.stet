@@ -1,7 +1,7 @@
 // This file is only here for its proofs, and the package's users can't import it. Its claims are
 // about the harm that a user would fear, and mention only records, and none of the package's terms.
 import random
-import ./resample { Bootstrap, Design, Jackknife }
+import ./resample { Bootstrap, Design, Interval, Jackknife }
 
 // Nobody is drawn more or less often than another patient of the same hospital. A patient is a
 // position in `hospitals`.
@@ -25,6 +25,76 @@ pub fn draw_pairs(before: [Int], after: [Text], edit rng: random.Rng) -> List<(I
   }
 
   resample.in_pairs(before, after).draw(edit rng)
+}
+
+pub type Scheme =
+  | singly
+  | in_pairs(List<Int>)
+  | by_cluster(Int)
+  | in_blocks(Int, resample.BlockKind)
+
+pub type Method = percentile | bias_corrected | bca
+
+pub data Study {
+  records: List<Int>,
+  scheme: Scheme,
+  replicates: Int,
+  if_not_finite: resample.IfNotFinite,
+  method: Method,
+  confidence: F64,
+}
+
+// Whoever repeats a study with an equal generator gets the same interval to the last bit, or is
+// refused for the same reason.
+pub fn repeat(
+  study: Study,
+  statistic: fn([Int]) -> F64,
+  edit first: random.Rng,
+  edit second: random.Rng,
+) -> (Outcome, Outcome) {
+  claim if identical(old first, old second) { identical(result.0, result.1) }
+
+  (outcome_of(study, statistic, edit first), outcome_of(study, statistic, edit second))
+}
+
+pub type Outcome = answered(Interval) | refused(resample.Problem)
+
+fn outcome_of(study: Study, statistic: fn([Int]) -> F64, edit rng: random.Rng) -> Outcome {
+  records = study.records
+  interval = {
+    match study.scheme {
+      :singly => interval_of(study, resample.singly(records), statistic, edit rng)
+      :in_pairs(matches) => {
+        design = resample.in_pairs(records, matches)
+        interval_of(study, design, pairs => statistic(pairs.map(((a, b)) => a ^ b)), edit rng)
+      }
+      :by_cluster(mask) => {
+        design = resample.by_cluster(records, record => record & mask)
+        interval_of(study, design, statistic, edit rng)
+      }
+      :in_blocks(length, kind) => {
+        interval_of(study, resample.in_blocks(records, length, kind), statistic, edit rng)
+      }
+    }
+  } catch problem {
+    return :refused(problem)
+  }
+
+  :answered(interval)
+}
+
+fn interval_of<T: Copy>(
+  study: Study,
+  design: Design<T>,
+  statistic: fn([T]) -> F64,
+  edit rng: random.Rng,
+) -> Interval {
+  bootstrap = design.bootstrap(statistic, edit rng, study.replicates, study.if_not_finite)
+  match study.method {
+    :percentile => bootstrap.percentile_interval(study.confidence)
+    :bias_corrected => bootstrap.bias_corrected_interval(study.confidence)
+    :bca => bootstrap.bca_interval(design.jackknife(statistic), study.confidence)
+  }
 }
 
 // Claims about a function that takes a closure are only proved if something calls it.
