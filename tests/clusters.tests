@@ -1,6 +1,6 @@
 import random
 import resample
-import ./helpers { fingerprint, mean, numbered, plug_in_variance, spatial_scores }
+import ./helpers { fingerprint, mean, numbered, plug_in_variance, skewness, spatial_scores }
 
 // With so few hospitals, generated clusters are uneven and interleaved.
 type Hospital = north | south | east | west
@@ -50,6 +50,23 @@ test "repeating each record inside its cluster doesn't shrink the standard error
 
   standard_error = design.jackknife(mean_points).standard_error
   expect standard_error.is_near((plug_in_variance(spatial_scores) / 25.0).sqrt(), 1e-12)
+}
+
+test "uneven clusters count equally in the jackknife's error, bias and acceleration" {
+  design = each(
+    resample.by_cluster(spatial_scores, score => (score / 10.0).to_int_clamped()),
+    resample.in_blocks(spatial_scores, 6, :disjoint),
+  )
+
+  jackknife = design.jackknife(plug_in_variance)
+  expect jackknife.replicates.size == 5
+
+  // These are Tukey's pseudovalues, which the package never works out.
+  pseudovalues = jackknife.replicates.map(replicate => 5.0 * jackknife.estimate - 4.0 * replicate)
+  expect jackknife.standard_error.is_near((plug_in_variance(pseudovalues) / 4.0).sqrt(), 1e-10)
+  expect (jackknife.estimate - jackknife.bias).is_near(mean(pseudovalues), 1e-10)
+  expect jackknife.acceleration is some(acceleration)
+    and acceleration.is_near(skewness(pseudovalues) / (5.0).sqrt() / 6.0, 1e-12)
 }
 
 test "fewer than two clusters are refused, however many records there are" {
