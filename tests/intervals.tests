@@ -123,8 +123,10 @@ test "the spatial scores get the results in Efron and Tibshirani's chapter 14" {
 
 test "BCa refuses the jackknife of another statistic or design" {
   bootstrap = bootstrap_of(50.0, ranks(99))
-  expect bootstrap.bca_interval(jackknife_of(51.0, ranks(4))) fails :mismatched_jackknife
-  expect bootstrap.bca_interval(jackknife_of(50.0, ranks(5))) fails :mismatched_jackknife
+  expect bootstrap.bca_interval(
+    jackknife_of(each(49.0, 51.0), ranks(4))
+  ) fails :mismatched_jackknife
+  expect bootstrap.bca_interval(jackknife_of(50.0, ranks(each(3, 5)))) fails :mismatched_jackknife
 }
 
 test "BCa needs a jackknife that varies" {
@@ -135,6 +137,15 @@ test "BCa needs a jackknife that varies" {
 test "BCa refuses a skew that would send an end to the opposite tail" {
   jackknife = jackknife_of(998.5, [999.0, 999.0, 999.0, 0.0])
   expect bootstrap_of(998.5, ranks(999)).bca_interval(jackknife, 1.0 - 1e-15) fails :too_skewed
+}
+
+// The acceleration is 0.0962 and z0 is 2.968, so the formula's divisor is 0 where z is 7.42. These
+// confidences have a z of 7.13 and of 7.44.
+test "BCa blames the skew only once its formula has no answer" {
+  bootstrap = bootstrap_of(998.0, ranks(999))
+  jackknife = jackknife_of(998.0, [999.0, 999.0, 999.0, 0.0])
+  expect bootstrap.bca_interval(jackknife, 1.0 - 1e-12) fails :too_few_replicates
+  expect bootstrap.bca_interval(jackknife, 1.0 - 1e-13) fails :too_skewed
 }
 
 test "each kind of interval is at 95% unless it's told otherwise" {
