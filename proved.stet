@@ -7,6 +7,7 @@ import ./resample { Bootstrap, Design, Interval, Jackknife }
 // position in `hospitals`.
 pub fn draw_patients(hospitals: [Int], a: Int, b: Int, edit rng: random.Rng) -> List<Int> {
   require 0 <= a < hospitals.size, 0 <= b < hospitals.size, hospitals[a] == hospitals[b]
+  claim succeeds == any hospital in hospitals { hospital != hospitals[0] }
   claim if succeeds { result.count_of(a) == result.count_of(b) }
 
   patients = List.filled_by(hospitals.size, position => position)
@@ -18,6 +19,7 @@ pub fn draw_patients(hospitals: [Int], a: Int, b: Int, edit rng: random.Rng) -> 
 
 // A drawn reading always comes with its own match.
 pub fn draw_pairs(before: [Int], after: [Text], edit rng: random.Rng) -> List<(Int, Text)> {
+  claim if before.size == after.size >= 2 { succeeds and result.size == before.size }
   claim if succeeds {
     every pair in result {
       any at in 0..before.size { pair == (before[at], after[at]) }
