@@ -47,6 +47,9 @@ fn between(low: F64, high: F64, weight: F64) -> F64 {
   proved require low.is_finite() and high.is_finite() and low <= high and 0.0 <= weight <= 2.0
   claim low <= result <= high
 
+  // Adding nothing would still turn -0.0 into 0.0.
+  if weight == 0.0 or low == high { return low }
+
   gap = high - low
   value = if not gap.is_finite() {
     low * (1.0 - weight) + high * weight

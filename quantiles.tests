@@ -23,3 +23,9 @@ test "they agree at the extremes of the floats too" (step: u8) {
     for b in extremes { expect agrees_with_sorted([a, b], F64(step) / 255.0) }
   }
 }
+
+test "a zero keeps its sign" {
+  position = each(0.0, 0.25, 0.5, 0.75, 1.0)
+  expect at([-0.0, -0.0], position).bits() == (-0.0).bits()
+  expect at([-1.0, -0.0, 1.0], 0.5).bits() == (-0.0).bits()
+}
