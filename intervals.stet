@@ -9,6 +9,7 @@ pub fn Interval.contains(self, value: F64) -> Bool { @low <= value <= @high }
 
 // Returns the interval that leaves an equal share of the replicates on each side.
 pub fn Bootstrap.percentile_interval(self, confidence: F64 = 0.95) -> Interval fails Problem {
+  claim never panics
   claim if succeeds { @encloses(result) }
   claim if @percentile_levels(confidence) returns levels {
     succeeds and @has_ends_at(result, levels)
@@ -24,6 +25,7 @@ pub fn Bootstrap.percentile_interval(self, confidence: F64 = 0.95) -> Interval f
 // Returns Efron's BC interval, which moves the percentile interval's ends to allow for replicates
 // that fall more often on one side of the estimate than on the other.
 pub fn Bootstrap.bias_corrected_interval(self, confidence: F64 = 0.95) -> Interval fails Problem {
+  claim never panics
   claim if succeeds { @encloses(result) }
   claim if @efron_levels(confidence, 0.0) returns levels {
     succeeds and @has_ends_at(result, levels)
@@ -38,6 +40,7 @@ pub fn Bootstrap.bias_corrected_interval(self, confidence: F64 = 0.95) -> Interv
 // the same design and statistic.
 pub fn Bootstrap.bca_interval(self, jackknife: Jackknife, confidence: F64 = 0.95) -> Interval
     fails Problem {
+  claim never panics
   claim if succeeds { @encloses(result) }
   claim if @bca_levels(jackknife, confidence) returns levels {
     succeeds and @has_ends_at(result, levels)
@@ -57,6 +60,7 @@ pub fn Bootstrap.bca_interval(self, jackknife: Jackknife, confidence: F64 = 0.95
 
 fn Bootstrap.corrected_interval(self, confidence: F64, acceleration: F64) -> Interval
     fails Problem {
+  claim never panics
   claim if succeeds { @encloses(result) }
   claim if @efron_levels(confidence, acceleration) returns levels {
     succeeds and @has_ends_at(result, levels)
@@ -110,11 +114,11 @@ fn Bootstrap.interval_between(self, low_level: F64, high_level: F64) -> Interval
 
   low_position = @position_of(low_level)
   high_position = @position_of(high_level)
-  ascending = quantiles.in_order(@replicates)
-  low = quantiles.at(ascending, low_position)
-  high = quantiles.at(ascending, high_position)
-  proof is_quantile_at(self, ascending, low_level, low_position, low)
-  proof is_quantile_at(self, ascending, high_level, high_position, high)
+  ascending = Ascending.of(@replicates)
+  low = ascending.at(low_position)
+  high = ascending.at(high_position)
+  proof is_quantile_at(self, ascending.values, low_level, low_position, low)
+  proof is_quantile_at(self, ascending.values, high_level, high_position, high)
 
   // Rounding isn't known to keep the order of two levels that are almost equal.
   if low <= high { Interval { low, high } } else { Interval { low: high, high: low } }

@@ -52,7 +52,7 @@ proof fn once_in_its_cluster(records: [Int], labels: [Int], label: Int, record: 
   }
 }
 
-// Restates what `quantiles.at` claims of sorted values and a position, for replicates and a level.
+// Restates what `Ascending.at` claims of sorted values and a position, for replicates and a level.
 proof fn is_quantile_at(
   bootstrap: Bootstrap,
   ascending: [F64],

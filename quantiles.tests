@@ -3,7 +3,7 @@ import sorted
 
 fn agrees_with_sorted(values: [F64], position: F64) -> Bool {
   sorted.quantiles(values, [position]) is some([expected])
-    and at(in_order(values), position) == expected
+    and Ascending.of(values).at(position) == expected
 }
 
 test "quantiles are exactly those of `sorted.quantiles`" (seed: u64) {
@@ -26,6 +26,6 @@ test "they agree at the extremes of the floats too" (step: u8) {
 
 test "a zero keeps its sign" {
   position = each(0.0, 0.25, 0.5, 0.75, 1.0)
-  expect at([-0.0, -0.0], position).bits() == (-0.0).bits()
-  expect at([-1.0, -0.0, 1.0], 0.5).bits() == (-0.0).bits()
+  expect Ascending.of([-0.0, -0.0]).at(position).bits() == (-0.0).bits()
+  expect Ascending.of([-1.0, -0.0, 1.0]).at(0.5).bits() == (-0.0).bits()
 }

@@ -19,7 +19,7 @@ import ./blocks
 import ./clusters { Clusters }
 import ./moments
 import ./normal
-import ./quantiles
+import ./quantiles { Ascending }
 
 part design, bootstrap, jackknife, intervals, terms, interval_terms, lemmas
 
