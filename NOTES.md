@@ -11,12 +11,12 @@
 4. The jackknife gives what I'd get by deleting each unit by hand and recomputing.
 5. Each replicate costs one evaluation of my statistic, and the estimate costs one more.
 6. A block's records are consecutive, and stay in their order. Only a circular block goes on from the last record to the first.
-7. If my data can't support an answer, I'm told why, and never handed a NaN or a made-up interval.
+7. If my data can't support an answer, I'm told why, and never handed a NaN or a made-up interval. An interval's ends are finite, in order and within the replicates.
 
 ## Other rules
 - Clusters are numbered in the order in which their keys first appear. Circular and moving blocks are numbered by where they start.
 - A resample takes one `rng.below(design.unit_count())` for each unit in it, in order. A bootstrap leaves the generator after its last draw, even if it fails. A skipped resample isn't drawn again.
-- Of B sorted replicates, quantile p is at rank (B + 1) p, with linear interpolation. So a 95% percentile interval needs 39 replicates, and a corrected one usually needs many more.
+- Of B sorted replicates, quantile p is at rank (B + 1) p, with linear interpolation. Skipped resamples count neither in B nor in a bias correction. So a 95% percentile interval needs 39 replicates, and a corrected one usually needs many more.
 - In a bias correction, a replicate that equals the estimate counts as half below it.
 - Replicates are compared exactly. If a statistic varies only by rounding, as a mean of constant records in uneven clusters can, it gets an interval of about that width and not `no_variation`.
 - The bootstrap's standard error divides by B - 1.

@@ -76,17 +76,45 @@ A call fails with a `resample.Problem`, which prints as a sentence. A statistic'
 
 ## What's proved
 
+Of designs and resamples:
+
 - Two records share a cluster exactly when their keys are equal. A resample is made of whole clusters, as many as the original has.
 - Each pair that's drawn is one of your pairs.
 - A resample of circular or moving blocks is as long as the series, and is made of runs of consecutive records.
-- The bootstrap gives the statistic nothing but your records and such resamples.
-- Each jackknife replicate is the statistic of your records, in their order, with one unit deleted, and each unit has one.
-- A bootstrap or jackknife that succeeds has evaluated the statistic once per replicate, and once more.
+- A resample's units are the generator's next picks, in order, and it takes nothing else from the generator.
 - A design is refused only for the causes in the first row above.
 
-The proofs are checked for the record types in proved.stet, the demo and the benchmark.
+Of the bootstrap and the jackknife:
 
-The rest is only tested: that units are picked evenly, that a seed repeats every result exactly, the formulas for errors, bias and intervals, and the other refusals. The tests compare with formulas worked by hand, with a textbook's example, and with the truth in simulated studies.
+- The same records and an equal generator give the same interval to the last bit, or the same refusal.
+- The bootstrap gives the statistic nothing but your records and such resamples. Its replicates are the statistic of its draws, in order, less any that it skips for not being finite.
+- Whether it succeeds or fails, the bootstrap leaves the generator just after the last resample that it evaluated.
+- Each jackknife replicate is the statistic of your records, in their order, with one unit deleted, and each unit has one.
+- A bootstrap or jackknife that succeeds has evaluated the statistic once per replicate, and once more.
+- If the statistic can't fail, they're refused exactly when it gives a value that isn't finite and isn't skipped, or a bootstrap has fewer than two replicates.
+
+Of all three kinds of interval:
+
+- The ends are finite and in order, and neither is beyond the replicates. The call never panics.
+- Each end lies between the two sorted replicates on either side of its rank, up to rounding. The rank is (B + 1) p, where B counts the replicates that weren't skipped, and p comes from the confidence or from Efron's formula.
+- An interval is refused exactly for the causes in the table, from `confidence_out_of_range` down, and with that cause's Problem.
+
+### Where the proofs stop
+
+- They're checked for the record types in proved.stet, the demo and the benchmark, and for a statistic whose answer depends only on its sample.
+- Apart from the intervals', they're about calls that return. Indexes and sizes elsewhere are checked at run time, as is the unit that you pass to `without`.
+- They take Stet's own generator, sort and rounding as given. That `rng.below` picks evenly is its promise, and that a seed's results are the same in the next version is only tested.
+- The claims about Efron's formula use the package's normal distribution and the jackknife's acceleration, which are only tested.
+- BCa tells a wrong jackknife only by its estimate and its number of units. So it accepts one of circular blocks of another length.
+
+### What's only tested
+
+- The formulas for standard errors, bias and acceleration, and that they never give a NaN.
+- Where an end lies between its two replicates.
+- Which Problem a design, a bootstrap or a jackknife fails with, each Problem's sentence, and the defaults.
+- Coverage.
+
+The tests compare with formulas worked by hand, with every possible resample of a short series, with a textbook's example, and with the truth in simulated studies.
 
 ## Speed
 
