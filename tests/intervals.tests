@@ -129,6 +129,16 @@ test "BCa refuses the jackknife of another statistic or design" {
   expect bootstrap.bca_interval(jackknife_of(50.0, ranks(each(3, 5)))) fails :mismatched_jackknife
 }
 
+// Ten slow requests in a row are one rare event to blocks of 20, but ten to single records.
+test "BCa refuses the jackknife of another design that has as many units" {
+  latencies = List.filled_by(200, at => if 60 <= at < 70 { 500.0 } else { F64(20 + at % 7) })
+  var rng = random.new(1)
+  bootstrap = resample.in_blocks(latencies, 20).bootstrap(mean, edit rng)
+
+  other = each(resample.singly(latencies), resample.in_blocks(latencies, 2))
+  expect bootstrap.bca_interval(other.jackknife(mean)) fails :mismatched_jackknife
+}
+
 test "BCa needs a jackknife that varies" {
   jackknife = jackknife_of(50.0, [50.0; 4])
   expect bootstrap_of(50.0, ranks(99)).bca_interval(jackknife) fails :flat_jackknife
