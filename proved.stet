@@ -29,6 +29,24 @@ pub fn draw_pairs(before: [Int], after: [Text], edit rng: random.Rng) -> List<(I
   resample.in_pairs(before, after).draw(edit rng)
 }
 
+// Whichever design of the records a jackknife came from, BCa only uses it if it left out the very
+// units that the bootstrap drew.
+pub fn mix_designs(
+  drawn: Design<Int>,
+  deleted: Design<Int>,
+  statistic: fn([Int]) -> F64,
+  edit rng: random.Rng,
+  confidence: F64,
+) -> Interval {
+  require drawn.records == deleted.records
+  claim if succeeds {
+    deleted.unit_count() == drawn.unit_count()
+      and every unit in 0..drawn.unit_count() { deleted.without(unit) == drawn.without(unit) }
+  }
+
+  drawn.bootstrap(statistic, edit rng).bca_interval(deleted.jackknife(statistic), confidence)
+}
+
 pub type Scheme =
   | singly
   | in_pairs(List<Int>)

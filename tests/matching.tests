@@ -1,0 +1,55 @@
+// Which jackknives go with a bootstrap, to make a BCa interval.
+import random
+import resample { BlockKind, Design }
+import ./helpers { Script, numbered }
+
+// Every design of three to five numbered records, with up to three clusters.
+fn small_designs() -> List<Design<Int>> {
+  var designs = List<Design<Int>>()
+  for size in 3..=5 {
+    records = numbered(size)
+    designs.push(resample.singly(records))
+    designs.push(resample.by_cluster(records, record => -record))
+    for length in 1..size {
+      for kind in BlockKind.all { designs.push(resample.in_blocks(records, length, kind)) }
+    }
+
+    // A record's key is one digit of this number in base 3. The last record's is always 0.
+    for keys in 1..(3).pow(size - 1) {
+      designs.push(resample.by_cluster(records, record => keys / (3).pow(record) % 3))
+    }
+  }
+
+  designs
+}
+
+// The records in each unit, which are the ones that leaving it out deletes.
+fn units_of(design: Design<Int>) -> List<List<Int>> {
+  numbered(design.unit_count())
+    .map(unit => design.records.filter(record => not design.without(unit).has(record)))
+}
+
+// A statistic that's 50 on the records and then counts up from 1, so that only units can differ.
+fn counting() -> Script { Script.new(50.0, numbered(99).map(index => F64(index + 1))) }
+
+fn is_accepted(bootstrap: resample.Bootstrap, jackknife: resample.Jackknife) -> Bool {
+  _ = bootstrap.bca_interval(jackknife, 0.5) catch :mismatched_jackknife { return false }
+  true
+}
+
+test "BCa accepts a jackknife exactly when its units are the bootstrap's, however they were made" {
+  designs = small_designs()
+  units = designs.map(design => units_of(design))
+  jackknives = designs.map(design => {
+    var script = counting()
+    design.jackknife(_ => script.next())
+  })
+
+  for drawn, design in designs {
+    var rng = random.new(1), script = counting()
+    bootstrap = design.bootstrap(_ => script.next(), edit rng, replicates: 99)
+    for deleted, jackknife in jackknives {
+      expect is_accepted(bootstrap, jackknife) == (units[drawn] == units[deleted])
+    }
+  }
+}
