@@ -72,7 +72,7 @@ A call fails with a `resample.Problem`, which prints as a sentence. A statistic'
 | `no_variation` | All the replicates are equal. The standard error is 0, but there's no interval |
 | `one_sided` | All the replicates are on one side of the estimate, so BC and BCa have no answer |
 | `flat_jackknife`, `too_skewed` | BCa has no answer, though the other intervals may |
-| `mismatched_jackknife` | The jackknife has another estimate or number of units than the bootstrap |
+| `mismatched_jackknife` | The jackknife has another estimate than the bootstrap, or its design has other units |
 
 ## What's proved
 
@@ -98,6 +98,7 @@ Of all three kinds of interval:
 - The ends are finite and in order, and neither is beyond the replicates. The call never panics.
 - Each end lies between the two sorted replicates on either side of its rank, up to rounding. The rank is (B + 1) p, where B counts the replicates that weren't skipped, and p comes from the confidence or from Efron's formula.
 - An interval is refused exactly for the causes in the table, from `confidence_out_of_range` down, and with that cause's Problem.
+- Of two designs of the same records, BCa only uses one's jackknife with the other's bootstrap if they have the same units.
 
 ### Where the proofs stop
 
@@ -105,12 +106,13 @@ Of all three kinds of interval:
 - Apart from the intervals', they're about calls that return. Indexes and sizes elsewhere are checked at run time, as is the unit that you pass to `without`.
 - They take Stet's own generator, sort and rounding as given. That `rng.below` picks evenly is its promise, and that a seed's results are the same in the next version is only tested.
 - The claims about Efron's formula use the package's normal distribution and the jackknife's acceleration, which are only tested.
-- BCa tells a wrong jackknife only by its estimate and its number of units. So it accepts one of circular blocks of another length.
+- BCa compares the positions in each unit, and can't compare records or statistics. So it accepts the jackknife of other records or another statistic, if the estimate happens to be exactly the same.
 
 ### What's only tested
 
 - The formulas for standard errors, bias and acceleration, and that they never give a NaN.
 - Where an end lies between its two replicates.
+- That BCa accepts the same units from another kind of design, such as blocks of one for single records.
 - Which Problem a design, a bootstrap or a jackknife fails with, each Problem's sentence, and the defaults.
 - Coverage.
 

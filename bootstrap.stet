@@ -21,7 +21,7 @@ pub type Bootstrap {
   pub readonly standard_error: F64,
   // How far the estimate tends to be above the truth. Subtract it to correct the estimate.
   pub readonly bias: F64,
-  unit_count: Int,
+  layout: Layout,
 }
   claim @estimate.is_finite()
   claim @replicates.size >= 2 and every replicate in @replicates { replicate.is_finite() }
@@ -39,7 +39,7 @@ pub fn Design.bootstrap<T: Copy, E>(
   claim if succeeds { result.replicates.size + result.skipped == replicates }
   claim if succeeds and if_not_finite == :refuse { result.skipped == 0 }
   claim before evaluate<T>(_, sample) { identical(sample, @records) or @is_resample(sample) }
-  claim if succeeds { result.unit_count == @unit_count() }
+  claim if succeeds { result.layout == @layout() }
   claim if succeeds { identical(result.estimate, statistic(@records)) }
   claim if succeeds {
     identical(
@@ -89,6 +89,6 @@ pub fn Design.bootstrap<T: Copy, E>(
     standard_error: moments.root_mean_square_deviation(values) * bessel_correction.sqrt(),
     bias: moments.mean_excess(values, estimate),
     replicates: values,
-    unit_count: @unit_count(),
+    layout: @layout(),
   }
 }

@@ -2,11 +2,15 @@
 // first appear, so the numbers don't depend on how a key is hashed or sorted.
 
 pub type Clusters<T: Copy> {
-  // The number of each record's cluster.
-  pub readonly labels: List<Int>,
+  // The number of each record's cluster. Every result of the design shares this list.
+  pub readonly labels: Frozen<List<Int>>,
   // The records of each cluster, side by side so that drawing one is a single copy.
   pub readonly members: List<List<T>>,
 }
+  // Records that each have a cluster to themselves are numbered by their positions.
+  claim if @members.size == @labels.size {
+    every at, label in @labels { label == at }
+  }
 
 pub fn Clusters.of<T: Copy, K: Key + Copy>(records: [T], keys: [K]) -> Clusters<T> {
   require records.size == keys.size
@@ -26,6 +30,11 @@ pub fn Clusters.of<T: Copy, K: Key + Copy>(records: [T], keys: [K]) -> Clusters<
     invariant every at in 0..position { numbers.get(keys[at]) == labels[at] }
     invariant every a, first in numbers {
       every b, second in numbers { (first == second) == (a == b) }
+    }
+
+    invariant members.size <= position
+    invariant if members.size == position {
+      every at, label in labels { label == at }
     }
 
     invariant every at in 0..position { 0 <= labels[at] < members.size }
@@ -49,7 +58,7 @@ pub fn Clusters.of<T: Copy, K: Key + Copy>(records: [T], keys: [K]) -> Clusters<
     }
   }
 
-  Clusters { labels, members }
+  Clusters { labels: Frozen.of(labels), members }
 }
 
 // Returns the records of the picked clusters, one cluster after another.

@@ -15,6 +15,17 @@ type Units<T: Copy> = single | clustered(Clusters<T>) | overlapping(Blocks)
 // A block of `length` records starts at each of the first `count` positions.
 type Blocks { length: Int, count: Int }
 
+// What a result keeps of its design, so that BCa can tell whether two results have the same units.
+// It doesn't say how the design was made, so single records are the same as blocks or clusters of
+// one.
+data Layout { record_count: Int, unit_count: Int, grouping: Grouping }
+
+type Grouping =
+  // Each unit is this many consecutive records, from the position that's its number.
+  | runs(Int)
+  // The number of each record's unit.
+  | labeled(Frozen<List<Int>>)
+
 pub type BlockKind =
   // A block starts at every record, and may wrap around to the first. All records count equally.
   | circular
@@ -161,6 +172,17 @@ fn Design.leave_out_next(self, unit: Int, edit rest: List<T>) {
     :clustered(_) => rest = @without(unit)
     :overlapping(shape) => blocks.slide(@records, shape.length, unit, edit rest)
   }
+}
+
+fn Design.layout(self) -> Layout {
+  grouping: Grouping = match @units {
+    :single => :runs(1)
+    :clustered(clusters) if clusters.members.size == @records.size => :runs(1)
+    :clustered(clusters) => :labeled(clusters.labels)
+    :overlapping(shape) => :runs(shape.length)
+  }
+
+  Layout { record_count: @records.size, unit_count: @unit_count(), grouping }
 }
 
 fn Design.units_per_resample(self) -> Int {

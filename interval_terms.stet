@@ -55,7 +55,7 @@ pub spec fn Bootstrap.percentile_levels(self, confidence: F64) -> (F64, F64) fai
 // The levels of a BCa interval's ends, or why it has none.
 pub spec fn Bootstrap.bca_levels(self, jackknife: Jackknife, confidence: F64) -> (F64, F64)
     fails Problem {
-  is_matched = jackknife.estimate == @estimate and jackknife.replicates.size == @unit_count
+  is_matched = jackknife.estimate == @estimate and jackknife.layout == @layout
   if not is_matched { fail :mismatched_jackknife }
   if not @varies() { fail :no_variation }
   acceleration = jackknife.acceleration else fail :flat_jackknife

@@ -48,9 +48,7 @@ pub fn Bootstrap.bca_interval(self, jackknife: Jackknife, confidence: F64 = 0.95
 
   claim if @bca_levels(jackknife, confidence) fails problem { fails problem }
 
-  if jackknife.estimate != @estimate or jackknife.replicates.size != @unit_count {
-    fail :mismatched_jackknife
-  }
+  if jackknife.estimate != @estimate or jackknife.layout != @layout { fail :mismatched_jackknife }
 
   // This comes first so that constant records get the same answer from every kind of interval.
   @check_variation()

@@ -13,7 +13,10 @@ pub type Jackknife {
   // BCa's measure of how fast the standard error changes with the true value. It's none if the
   // replicates are all equal.
   pub readonly acceleration: F64?,
+  layout: Layout,
 }
+
+pub Jackknife is Equal
 
 // Evaluates the statistic once on the original records, and once without each unit. The results are
 // unreliable for a statistic that isn't smooth, such as a median.
@@ -21,7 +24,10 @@ pub fn Design.jackknife<T: Copy, E>(self, statistic: fn([T]) -> F64 fails E) -> 
     fails Problem | E {
   claim if succeeds { evaluate.calls.size == 1 + @unit_count() }
   claim if succeeds { identical(result.estimate, statistic(@records)) }
-  claim if succeeds { result.replicates.size == @unit_count() }
+  claim if succeeds {
+    result.replicates.size == @unit_count() and result.layout == @layout()
+  }
+
   claim if succeeds {
     every unit, replicate in result.replicates { identical(replicate, statistic(@without(unit))) }
   }
@@ -58,5 +64,6 @@ pub fn Design.jackknife<T: Copy, E>(self, statistic: fn([T]) -> F64 fails E) -> 
     bias: moments.mean_excess(replicates, estimate) * inflation,
     acceleration: moments.skewness(replicates).map(skewness => -skewness / (6.0 * units.sqrt())),
     replicates,
+    layout: @layout(),
   }
 }

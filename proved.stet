@@ -44,6 +44,7 @@ pub fn mix_designs(
       and every unit in 0..drawn.unit_count() { deleted.without(unit) == drawn.without(unit) }
   }
 
+  proof resample.layout_decides_units(drawn, deleted)
   drawn.bootstrap(statistic, edit rng).bca_interval(deleted.jackknife(statistic), confidence)
 }
 

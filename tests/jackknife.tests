@@ -30,6 +30,12 @@ test "the jackknife evaluates the statistic once for each unit, and once for the
   expect evaluations == 27
 }
 
+test "a caller can compare two jackknives" {
+  design = resample.by_cluster(spatial_scores, score => score < 30.0)
+  expect design.jackknife(mean) == design.jackknife(mean)
+  expect design.jackknife(mean) != design.jackknife(plug_in_variance)
+}
+
 test "records may borrow their text" {
   words = "a bb cccccc".words().list()
   jackknife = resample.singly(words).jackknife(sample => F64(sample.sum(word => word.size)))
