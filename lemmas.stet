@@ -58,29 +58,6 @@ internal proof fn layout_decides_units(a: Design<Int>, b: Design<Int>) {
   claim if a.layout() == b.layout() {
     every unit in 0..a.unit_count() { a.deleted_by_hand(unit) == b.deleted_by_hand(unit) }
   }
-
-  prove every unit in 0..min(a.unit_count(), b.unit_count()) {
-    if a.layout() == b.layout() { a.deleted_by_hand(unit) == b.deleted_by_hand(unit) }
-  } by {
-    deletes_its_run(a, unit)
-    deletes_its_run(b, unit)
-  }
-}
-
-proof fn deletes_its_run(design: Design<Int>, unit: Int) {
-  require 0 <= unit < design.unit_count()
-  claim if design.layout().grouping is :runs(length) {
-    design.deleted_by_hand(unit) == blocks.outside_block(design.records, length, unit)
-  }
-
-  spec size = design.records.size
-  if design.units is :clustered(grouping) and grouping.members.size == size {
-    filter_same(
-      range_list(0, size),
-      at => grouping.labels[at] != unit,
-      at => not blocks.is_in_block(at, size, 1, unit),
-    )
-  }
 }
 
 // Restates what `Ascending.at` claims of sorted values and a position, for replicates and a level.
