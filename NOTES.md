@@ -3,6 +3,7 @@
 ## Open questions
 - "Bias-corrected" may mean Efron's BC interval or his BCa interval, so both are offered. BCa takes a jackknife as an argument, so that its extra evaluations of the statistic are never hidden.
 - "Matched pairs" is read as two lists that are matched by position. Pairs that are rows of one list, with an id in common, are clusters of two.
+- Should replicates that differ only by rounding count as equal? Today they don't, and README.md tells users to round their statistic. If 10 of 30 patients are well before a treatment and 13 after, BCa can give 0.000 to 0.300 for the change of the means, and -0.033 to 0.267 for the mean of the changes. And 55 readings of 36.6 in uneven units get an interval that's 1e-14 wide and misses 36.6, which strains rule 7. A tolerance would mend both, but it would have to guess the statistic's rounding error, and would change some results that users have recorded.
 
 ## Rules that must always hold
 1. The same records and random numbers give me the same intervals, to the last bit.
@@ -18,7 +19,6 @@
 - A resample takes one `rng.below(design.unit_count())` for each unit in it, in order. A bootstrap leaves the generator after its last draw, even if it fails. A skipped resample isn't drawn again.
 - Of B sorted replicates, quantile p is at rank (B + 1) p, with linear interpolation. Skipped resamples count neither in B nor in a bias correction. So a 95% percentile interval needs 39 replicates, and a corrected one usually needs many more.
 - In a bias correction, a replicate that equals the estimate counts as half below it.
-- Replicates are compared exactly. If a statistic varies only by rounding, as a mean of constant records in uneven clusters can, it gets an interval of about that width and not `no_variation`.
 - The bootstrap's standard error divides by B - 1.
 - The jackknife's variance is k - 1 times its replicates' mean squared deviation, and its bias is k - 1 times their mean excess over the estimate. k is the number of units, or for circular and moving blocks, the series' size over the block's length. Clusters count equally, whatever their size.
 - A standard error or a bias that's too large for an F64 is infinite.

@@ -59,6 +59,8 @@ The numbers shown are the defaults. Records are copied into each sample, so if y
 
 Coverage is approximate. Intervals tend to be too narrow if there are few units, or if blocks are shorter than the correlation lasts or are much of the series. The jackknife, and so BCa, is unreliable for a statistic that isn't smooth, such as a median.
 
+Replicates are compared exactly. If your statistic has few possible values, as a difference of two shares does, have it round off its last digits, as in `change.round_to(9)`. Otherwise rounding errors can hide ties, which shifts BC and BCa intervals, and can give constant records an interval.
+
 ## When there's no answer
 
 A call fails with a `resample.Problem`, which prints as a sentence. A statistic's own failure reaches you unchanged.
