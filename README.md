@@ -44,6 +44,8 @@ A design says which records make one *unit*, to be drawn or left out together.
 
 Blocks are `:circular` unless you pass another kind: one starts at each record, and may wrap around to the first. `:moving` blocks start only where they fit. With both, a resample's last block is cut short to keep the series' size. `:disjoint` blocks don't overlap, and are treated as clusters, so a short last one makes the size vary.
 
+Records near the ends are in fewer `:moving` blocks, and that shows up as `bias`, even for a mean. So use circular blocks if you want `bias`, BC or BCa.
+
 ## Get results
 
 | Call | Evaluates the statistic | Gives |
@@ -122,4 +124,4 @@ The tests compare with formulas worked by hand, with every possible resample of 
 
 ## Speed
 
-On one core, with a mean as the statistic, 1,000 resamples of a million numbers take about 6 s singly, and 1 s in clusters or blocks. A jackknife of 100,000 numbers takes 0.5 s, and its time grows with the square of the size. Only one sample is in memory at a time. bench/main.stet measures these.
+On one core, with a mean as the statistic, 1,000 resamples of a million numbers take about 6 s singly, and 1 s in clusters or blocks. A jackknife of 100,000 numbers takes 0.5 s, and its time grows with the square of the size. Clusters and disjoint blocks are slower if they're many, since the other records are copied for each one. Only one sample is in memory at a time. bench/main.stet measures these.

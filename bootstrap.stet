@@ -19,7 +19,8 @@ pub type Bootstrap {
   // How many resamples are missing from `replicates`, which takes `if_not_finite: :skip`.
   pub readonly skipped: Int,
   pub readonly standard_error: F64,
-  // How far the estimate tends to be above the truth. Subtract it to correct the estimate.
+  // How far the estimate tends to be above the truth. Subtract it to correct the estimate, unless
+  // the blocks are `:moving`. It then also reflects that records near the ends are in fewer blocks.
   pub readonly bias: F64,
   layout: Layout,
 }

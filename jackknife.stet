@@ -8,7 +8,8 @@ pub type Jackknife {
   // The statistic without each unit, in the order of the units.
   pub readonly replicates: List<F64>,
   pub readonly standard_error: F64,
-  // How far the estimate tends to be above the truth. Subtract it to correct the estimate.
+  // How far the estimate tends to be above the truth. Subtract it to correct the estimate, unless
+  // the blocks are `:moving`. It then also reflects that records near the ends are in fewer blocks.
   pub readonly bias: F64,
   // BCa's measure of how fast the standard error changes with the true value. It's none if the
   // replicates are all equal.
