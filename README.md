@@ -102,12 +102,13 @@ Of all three kinds of interval:
 - The ends are finite and in order, and neither is beyond the replicates. The call never panics.
 - Each end lies between the two sorted replicates on either side of its rank, up to rounding. The rank is (B + 1) p, where B counts the replicates that weren't skipped, and p comes from the confidence or from Efron's formula.
 - An interval is refused exactly for the causes in the table, from `confidence_out_of_range` down, and with that cause's Problem.
-- Of two designs of the same records, BCa only uses one's jackknife with the other's bootstrap if they have the same units.
+- BCa refuses a jackknife that divides your records into other units than the bootstrap did.
 
 ### Where the proofs stop
 
 - They're checked for the record types in proved.stet, the demo and the benchmark, and for a statistic whose answer depends only on its sample.
 - Apart from the intervals', they're about calls that return. Indexes and sizes elsewhere are checked at run time, as is the unit that you pass to `without`.
+- They only see the calls of your statistic that go through one small helper. That it calls the statistic just once, and that nothing else calls it, is only tested.
 - They take Stet's own generator, sort and rounding as given. That `rng.below` picks evenly is its promise, and that a seed's results are the same in the next version is only tested.
 - The claims about Efron's formula use the package's normal distribution and the jackknife's acceleration, which are only tested.
 - BCa compares the positions in each unit, and can't compare records or statistics. So it accepts the jackknife of other records or another statistic, if the estimate happens to be exactly the same.
@@ -115,7 +116,8 @@ Of all three kinds of interval:
 ### What's only tested
 
 - The formulas for standard errors, bias and acceleration, and that they never give a NaN.
-- Where an end lies between its two replicates.
+- Where an end lies between its two replicates, and that it's exactly the replicate at a rank that's a whole number.
+- That clusters are numbered in the order in which their keys first appear.
 - That BCa accepts the same units from another kind of design, such as blocks of one for single records.
 - Which Problem a design, a bootstrap or a jackknife fails with, each Problem's sentence, and the defaults.
 - Coverage.
