@@ -1,4 +1,4 @@
-// Replicates are compared exactly, so README.md says to round a statistic that has few values.
+// Real statistics whose rounding errors could hide a tie, or pass for variation.
 import random
 import resample { Design, Interval }
 import ./helpers { mean }
@@ -9,15 +9,38 @@ fn bca<T: Copy>(design: Design<T>, statistic: fn([T]) -> F64, seed: u64) -> Inte
 }
 
 // Of 30 patients, 10 are well before a treatment and 13 after it.
+fn treatment_study() -> Design<(F64, F64)> {
+  before = List.filled_by(30, patient => if patient < 10 { 1.0 } else { 0.0 })
+  after = List.filled_by(30, patient => if 1 <= patient < 14 { 1.0 } else { 0.0 })
+  resample.in_pairs(before, after)
+}
+
+fn has_ends(interval: Interval, low: F64, high: F64) -> Bool {
+  interval.low.is_near(low, 1e-12) and interval.high.is_near(high, 1e-12)
+}
+
+test "a change in a share gets the right interval however it's worked out" {
+  (seed, bc_high) = each((u64(1), 8.0 / 30.0), (u64(2027), 7.0 / 30.0))
+  is_by_patient = each(true, false)
+  design = treatment_study()
+  var rng = random.new(seed)
+  bootstrap = design.bootstrap(pairs => change(pairs, is_by_patient), edit rng)
+  jackknife = design.jackknife(pairs => change(pairs, is_by_patient))
+
+  expect has_ends(bootstrap.bias_corrected_interval(0.95), -1.0 / 30.0, bc_high)
+  expect has_ends(bootstrap.bca_interval(jackknife, 0.95), -1.0 / 30.0, 8.0 / 30.0)
+}
+
 test "once it's rounded, a change in a share gets one interval however it's worked out" (
   seed: u64,
 ) {
-  before = List.filled_by(30, patient => if patient < 10 { 1.0 } else { 0.0 })
-  after = List.filled_by(30, patient => if 1 <= patient < 14 { 1.0 } else { 0.0 })
-  design = resample.in_pairs(before, after)
-
+  design = treatment_study()
   expect bca(design, pairs => change_of_means(pairs).round_to(9), seed)
     == bca(design, pairs => mean_of_changes(pairs).round_to(9), seed)
+}
+
+fn change(pairs: [(F64, F64)], is_by_patient: Bool) -> F64 {
+  if is_by_patient { mean_of_changes(pairs) } else { change_of_means(pairs) }
 }
 
 fn change_of_means(pairs: [(F64, F64)]) -> F64 {
