@@ -82,9 +82,14 @@ pub spec fn Bootstrap.efron_levels(self, confidence: F64, acceleration: F64) -> 
   levels
 }
 
-// The share of the replicates that are below the estimate, with half of those that equal it.
+// The share of the replicates that are below the estimate, with half of those that tie with it.
 pub spec fn Bootstrap.share_below(self) -> F64 {
-  below = F64(@replicates.count(replicate => replicate < @estimate))
-  tied = F64(@replicates.count(replicate => replicate == @estimate))
+  below = F64(@replicates.count(replicate => is_clearly_below(replicate, @estimate)))
+  tied = F64(@replicates.count(replicate => count_as_equal(replicate, @estimate)))
   (below + tied / 2.0) / F64(@replicates.size)
 }
+
+// Two values of a statistic differ by at most 1e-12 times the larger of their absolute values.
+pub spec fn count_as_equal(a: F64, b: F64) -> Bool { (a - b).abs() * 1e12 <= max(a.abs(), b.abs()) }
+
+pub spec fn is_clearly_below(a: F64, b: F64) -> Bool { a < b and not count_as_equal(a, b) }

@@ -87,3 +87,45 @@ proof fn is_quantile_at(
   prove rank + F64(size) * 1e-15 <= bootstrap.rank_of(level) + bootstrap.rounding()
   prove rank - 1.0 - F64(size) * 1e-15 >= bootstrap.rank_of(level) - 1.0 - bootstrap.rounding()
 }
+
+// Moving any ties to the other side of the estimate, or onto it, leaves the bias correction alone.
+internal proof fn ties_take_no_side(a: Bootstrap, b: Bootstrap) {
+  require identical(a.estimate, b.estimate), a.replicates.size == b.replicates.size
+  require every at, replicate in a.replicates {
+    identical(replicate, b.replicates[at])
+      or (count_as_equal(replicate, a.estimate) and count_as_equal(b.replicates[at], a.estimate))
+  }
+
+  claim if a.median_bias() returns z0 { b.median_bias() returns same and identical(z0, same) }
+}
+
+// However many ties there are, they add no bias: if the other replicates are evenly split, then
+// half count as below the estimate, up to rounding.
+internal proof fn ties_make_no_bias(bootstrap: Bootstrap) {
+  spec others = bootstrap.replicates.filter(value => not count_as_equal(value, bootstrap.estimate))
+
+  require others.count(value => value < bootstrap.estimate)
+    == others.count(value => value > bootstrap.estimate)
+
+  claim (bootstrap.share_below() - 0.5).abs() <= 1e-14
+
+  each_counts_once(bootstrap.replicates, bootstrap.estimate)
+}
+
+proof fn each_counts_once(values: [F64], estimate: F64) {
+  spec others = values.filter(value => not count_as_equal(value, estimate))
+
+  require estimate.is_finite(), every value in values { value.is_finite() }
+
+  claim others.count(value => value < estimate)
+    == values.count(value => is_clearly_below(value, estimate))
+  claim others.count(value => value < estimate)
+      + others.count(value => value > estimate)
+      + values.count(value => count_as_equal(value, estimate))
+    == values.size
+
+  if values.last() is some(last) {
+    prove if last == estimate { count_as_equal(last, estimate) }
+    each_counts_once(values[..values.size - 1], estimate)
+  }
+}

@@ -1,16 +1,7 @@
 import random
-import resample { Bootstrap, Interval, Jackknife }
+import resample { Bootstrap, Interval }
 import ./helpers { Script, mean, plug_in_variance, spatial_scores }
-
-fn bootstrap_of(estimate: F64, replicates: [F64]) -> Bootstrap {
-  var rng = random.new(1), script = Script.new(estimate, replicates)
-  resample.singly([1, 2, 3, 4]).bootstrap(_ => script.next(), edit rng, replicates.size)
-}
-
-fn jackknife_of(estimate: F64, replicates: [F64]) -> Jackknife {
-  var script = Script.new(estimate, replicates)
-  resample.singly(replicates).jackknife(_ => script.next())
-}
+import ./scripted { bootstrap_of, jackknife_of }
 
 // The numbers from 1 to count in a random order, so that each is its own rank.
 fn ranks(count: Int) -> List<F64> {

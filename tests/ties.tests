@@ -1,0 +1,83 @@
+// Which values of a statistic count as equal, and what follows when they do.
+import random
+import resample { Bootstrap, Interval }
+import ./scripted { bootstrap_of, jackknife_of }
+
+const trillion = 1_000_000_000_000
+
+// Two values, and whether they count as equal.
+data Pair { a: F64, b: F64, are_equal: Bool }
+
+// Draws two values that are close to the limit, of either sign and at any scale. They're whole
+// multiples of a power of two, so integers give the answer with no rounding.
+fn pair_near_limit(edit rng: random.Rng) -> Pair {
+  gap = if rng.chance(0.5) { rng.between(1, 3) } else { rng.between(1, 9000) }
+  larger = gap * trillion + rng.between(-2, 2) * (10).pow(rng.between(0, 11))
+  exponent = if rng.chance(0.3) { -1074 } else { rng.between(-1074, 960) }
+  unit = (if rng.chance(0.5) { 1.0 } else { -1.0 }).ldexp(exponent)
+
+  var values = [F64(larger) * unit, F64(larger - gap) * unit]
+  rng.shuffle(edit values)
+  Pair { a: values[0], b: values[1], are_equal: gap * trillion <= larger }
+}
+
+fn is_one_sided(bootstrap: Bootstrap) -> Bool {
+  _ = bootstrap.bias_corrected_interval() catch problem { return problem == :one_sided }
+  false
+}
+
+test "a replicate ties with the estimate exactly if it's within 1e-12 of the larger" (seed: u64) {
+  var rng = random.new(seed)
+  pair = pair_near_limit(edit rng)
+
+  // The other replicate is on the same side, so only a tie puts anything on the opposite one.
+  distant = if pair.b > pair.a { F64.max_value() } else { -F64.max_value() }
+  expect is_one_sided(bootstrap_of(pair.a, [pair.b, distant])) == not pair.are_equal
+}
+
+fn has_same_ends(a: Interval, b: Interval, tolerance: F64) -> Bool {
+  a.low.is_near(b.low, tolerance) and a.high.is_near(b.high, tolerance)
+}
+
+test "rounding errors in a statistic that has few values don't move BC or BCa" (seed: u64) {
+  var rng = random.new(seed)
+  unit = each(1.0 / 30.0, -7e-200, 3e200)
+  exact = List.filled_by(499, _ => F64(rng.between(1, 5) + rng.between(1, 5)) * unit)
+
+  // The errors may all be upward, or all downward, or a mix.
+  lean = F64(rng.between(-1, 1))
+  inexact = exact.map(value => value * (1.0 + (lean + 2.0 * rng.float() - 1.0) * 4e-13))
+
+  estimate = F64(rng.between(5, 7)) * unit
+  jackknife = jackknife_of(estimate, [1.0, 2.0, 3.0, 9.0])
+  right = bootstrap_of(estimate, exact)
+  noisy = bootstrap_of(estimate, inexact)
+  tolerance = unit.abs() * 1e-11
+  expect has_same_ends(
+    noisy.bias_corrected_interval(0.5),
+    right.bias_corrected_interval(0.5),
+    tolerance,
+  )
+  expect has_same_ends(
+    noisy.bca_interval(jackknife, 0.5),
+    right.bca_interval(jackknife, 0.5),
+    tolerance,
+  )
+}
+
+test "ties that are all on one side of the estimate make no bias" {
+  tie = each(50.0 - 4e-11, 50.0 + 4e-11)
+  bootstrap =
+    bootstrap_of(50.0, List.filled_by(99, at => if 20 <= at < 79 { tie } else { F64(at) }))
+  expect has_same_ends(
+    bootstrap.bias_corrected_interval(0.9),
+    bootstrap.percentile_interval(0.9),
+    1e-9,
+  )
+}
+
+test "a huge replicate doesn't make the others tie with the estimate" {
+  replicates = List.filled_by(98, at => F64(at + 1)) + [each(99.0, 1e16)]
+  interval = bootstrap_of(40.0, replicates).bias_corrected_interval(0.8)
+  expect (interval.low.to_fixed(4), interval.high.to_fixed(4)) == ("3.6448", "77.9239")
+}
