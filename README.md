@@ -61,7 +61,14 @@ The numbers shown are the defaults. Records are copied into each sample, so if y
 
 Coverage is approximate. Intervals tend to be too narrow if there are few units, or if blocks are shorter than the correlation lasts or are much of the series. The jackknife, and so BCa, is unreliable for a statistic that isn't smooth, such as a median.
 
-Replicates are compared exactly. If your statistic has few possible values, as a difference of two shares does, have it round off its last digits, as in `change.round_to(9)`. Otherwise rounding errors can hide ties, which shifts BC and BCa intervals, and can give constant records an interval.
+## Values that count as equal
+
+Two values of a statistic count as equal if they differ by at most 1e-12 times the larger of their two absolute values. In BC and BCa, a replicate that counts as equal to the estimate is a tie. Nothing is rounded, and you can't change the limit.
+
+No rule can always tell rounding from real variation:
+
+- If your statistic's errors are larger than that, as when its exact value is 0, have it round off its last digits, as in `change.round_to(9)`. Otherwise they can hide ties, which shifts BC and BCa intervals, and can give constant records an interval.
+- If it really varies by less than that, take its constant part off first.
 
 ## When there's no answer
 
@@ -74,7 +81,7 @@ A call fails with a `resample.Problem`, which prints as a sentence. A statistic'
 | `confidence_out_of_range` | It isn't strictly between 0 and 1 |
 | `too_few_replicates` | There are fewer than two, or an interval's end would lie beyond the most extreme one |
 | `no_variation` | All the replicates are equal. The standard error is 0, but there's no interval |
-| `one_sided` | All the replicates are on one side of the estimate, so BC and BCa have no answer |
+| `one_sided` | All the replicates are on one side of the estimate, and none ties with it, so BC and BCa have no answer |
 | `flat_jackknife`, `too_skewed` | BCa has no answer, though the other intervals may |
 | `mismatched_jackknife` | The jackknife has another estimate than the bootstrap, or its design has other units |
 
@@ -102,6 +109,7 @@ Of all three kinds of interval:
 - The ends are finite and in order, and neither is beyond the replicates. The call never panics.
 - Each end lies between the two sorted replicates on either side of its rank, up to rounding. The rank is (B + 1) p, where B counts the replicates that weren't skipped, and p comes from the confidence or from Efron's formula.
 - An interval is refused exactly for the causes in the table, from `confidence_out_of_range` down, and with that cause's Problem.
+- In BC and BCa, a tie counts as half below the estimate. Which side of it the tie really falls on makes no difference to the bias correction.
 - BCa refuses a jackknife that divides your records into other units than the bootstrap did.
 
 ### Where the proofs stop

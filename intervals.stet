@@ -85,8 +85,8 @@ fn corrected_level(z: F64, z0: F64, acceleration: F64) -> F64 fails Problem {
 // Returns Efron's z0, the normal quantile of the share of replicates that are below the estimate.
 // A tie counts as half, or a statistic with few possible values would seem biased.
 fn Bootstrap.median_bias(self) -> F64 fails Problem {
-  below = F64(@replicates.count(replicate => replicate < @estimate))
-  tied = F64(@replicates.count(replicate => replicate == @estimate))
+  below = F64(@replicates.count(value => value < @estimate and not ties.is_tie(value, @estimate)))
+  tied = F64(@replicates.count(value => ties.is_tie(value, @estimate)))
   share = (below + tied / 2.0) / F64(@replicates.size)
   if not (0.0 < share < 1.0) { fail :one_sided }
   normal.quantile(share)

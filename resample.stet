@@ -20,6 +20,7 @@ import ./clusters { Clusters }
 import ./moments
 import ./normal
 import ./quantiles { Ascending }
+import ./ties
 
 part design, bootstrap, jackknife, intervals, terms, interval_terms, lemmas
 
@@ -41,7 +42,8 @@ pub type Problem =
   | confidence_out_of_range
   // All the replicates are equal, so they say nothing about how wide an interval should be.
   | no_variation
-  // All the replicates are on one side of the estimate, so the bias correction would be infinite.
+  // All the replicates are on one side of the estimate, and none ties with it, so the bias
+  // correction would be infinite.
   | one_sided
   // The jackknife that was given for a BCa interval is of another statistic or design.
   | mismatched_jackknife
