@@ -57,3 +57,22 @@ test "once it's rounded, the mean of constant records in uneven units gives no i
   design = resample.in_blocks(List.filled(55, 36.6), 10, :disjoint)
   expect bca(design, sample => mean(sample).round_to(9), seed) fails :no_variation
 }
+
+test "the mean of constant records in uneven units gives no interval" {
+  expect_no_interval(resample.in_blocks(List.filled(55, 36.6), 10, :disjoint), mean)
+
+  // Each cluster is named by its size.
+  records = [3, 7, 12, 5, 9].flat_map(size => List.filled(size, (size, 0.1)))
+  design = resample.by_cluster(records, ((cluster, _)) => cluster)
+  expect_no_interval(design, sample => mean(sample.map(((_, value)) => value)))
+}
+
+fn expect_no_interval<T: Copy>(design: Design<T>, statistic: fn([T]) -> F64) {
+  var rng = random.new(2027)
+  bootstrap = design.bootstrap(statistic, edit rng)
+  jackknife = design.jackknife(statistic)
+  expect bootstrap.percentile_interval() fails :no_variation
+  expect bootstrap.bias_corrected_interval() fails :no_variation
+  expect bootstrap.bca_interval(jackknife) fails :no_variation
+  expect jackknife.acceleration is none
+}
