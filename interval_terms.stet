@@ -38,14 +38,17 @@ pub spec fn Bootstrap.reaches(self, level: F64) -> Bool {
   1.0 <= @rank_of(level) <= F64(@replicates.size)
 }
 
-pub spec fn Bootstrap.varies(self) -> Bool {
-  any replicate in @replicates { replicate != @replicates[0] }
+// The least and the greatest of the values don't count as equal.
+pub spec fn vary(values: [F64]) -> Bool {
+  values.min() is some(least)
+    and values.max() is some(greatest)
+    and not count_as_equal(least, greatest)
 }
 
 // The levels of a percentile interval's ends, or why it has none.
 pub spec fn Bootstrap.percentile_levels(self, confidence: F64) -> (F64, F64) fails Problem {
   if not (0.0 < confidence < 1.0) { fail :confidence_out_of_range }
-  if not @varies() { fail :no_variation }
+  if not vary(@replicates) { fail :no_variation }
 
   tail = (1.0 - confidence) / 2.0
   if not (@reaches(tail) and @reaches(1.0 - tail)) { fail :too_few_replicates }
@@ -57,7 +60,7 @@ pub spec fn Bootstrap.bca_levels(self, jackknife: Jackknife, confidence: F64) ->
     fails Problem {
   is_matched = jackknife.estimate == @estimate and jackknife.layout == @layout
   if not is_matched { fail :mismatched_jackknife }
-  if not @varies() { fail :no_variation }
+  if not vary(@replicates) { fail :no_variation }
   acceleration = jackknife.acceleration else fail :flat_jackknife
   @efron_levels(confidence, acceleration)
 }
@@ -66,7 +69,7 @@ pub spec fn Bootstrap.bca_levels(self, jackknife: Jackknife, confidence: F64) ->
 pub spec fn Bootstrap.efron_levels(self, confidence: F64, acceleration: F64) -> (F64, F64)
     fails Problem {
   if not (0.0 < confidence < 1.0) { fail :confidence_out_of_range }
-  if not @varies() { fail :no_variation }
+  if not vary(@replicates) { fail :no_variation }
   if not (0.0 < @share_below() < 1.0) { fail :one_sided }
 
   z = normal.quantile((1.0 - confidence) / 2.0)

@@ -16,6 +16,8 @@ pub type Jackknife {
   pub readonly acceleration: F64?,
   layout: Layout,
 }
+  claim every replicate in @replicates { replicate.is_finite() }
+  claim @acceleration is none or vary(@replicates)
 
 pub Jackknife is Equal
 

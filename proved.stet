@@ -56,6 +56,30 @@ pub type Scheme =
 
 pub type Method = percentile | bias_corrected | bca
 
+// No interval rests on rounding alone: it takes two replicates that don't count as equal, and BCa
+// takes two of the jackknife's as well.
+pub fn interval_by(
+  method: Method,
+  bootstrap: Bootstrap,
+  jackknife: Jackknife,
+  confidence: F64,
+) -> Interval {
+  claim if succeeds { really_differ(bootstrap.replicates) }
+  claim if succeeds and method == :bca { really_differ(jackknife.replicates) }
+
+  match method {
+    :percentile => bootstrap.percentile_interval(confidence)
+    :bias_corrected => bootstrap.bias_corrected_interval(confidence)
+    :bca => bootstrap.bca_interval(jackknife, confidence)
+  }
+}
+
+spec fn really_differ(values: [F64]) -> Bool {
+  any a in values {
+    any b in values { not ((a - b).abs() * 1e12 <= max(a.abs(), b.abs())) }
+  }
+}
+
 pub data Study {
   records: List<Int>,
   scheme: Scheme,

@@ -1,6 +1,7 @@
 // Which values of a statistic count as equal, and what follows when they do.
 import random
-import resample { Bootstrap, Interval }
+import resample { Bootstrap, Interval, Problem }
+import ./helpers { Script }
 import ./scripted { bootstrap_of, jackknife_of }
 
 const trillion = 1_000_000_000_000
@@ -80,4 +81,72 @@ test "a huge replicate doesn't make the others tie with the estimate" {
   replicates = List.filled_by(98, at => F64(at + 1)) + [each(99.0, 1e16)]
   interval = bootstrap_of(40.0, replicates).bias_corrected_interval(0.8)
   expect (interval.low.to_fixed(4), interval.high.to_fixed(4)) == ("3.6448", "77.9239")
+}
+
+// The pair's two values and others that lie between them, in any order.
+fn values_spanning(pair: Pair, count: Int, edit rng: random.Rng) -> List<F64> {
+  var values = [pair.a, pair.b].list()
+  for _ in 2..count { values.push(pair.a + (pair.b - pair.a) * rng.float()) }
+  rng.shuffle(edit values)
+  values
+}
+
+fn lacks_variation(interval: fn() -> Interval fails Problem) -> Bool {
+  _ = interval() catch problem { return problem == :no_variation }
+  false
+}
+
+test "every interval is refused exactly if the extreme replicates count as equal" (seed: u64) {
+  var rng = random.new(seed)
+  pair = pair_near_limit(edit rng)
+  estimate = each(pair.a, 1.0)
+  bootstrap = bootstrap_of(estimate, values_spanning(pair, 39, edit rng))
+  jackknife = jackknife_of(estimate, values_spanning(pair, 4, edit rng))
+
+  expect lacks_variation(() => bootstrap.percentile_interval()) == pair.are_equal
+  expect lacks_variation(() => bootstrap.bias_corrected_interval()) == pair.are_equal
+  expect lacks_variation(() => bootstrap.bca_interval(jackknife)) == pair.are_equal
+}
+
+test "a jackknife lacks an acceleration exactly if its extremes count as equal" (seed: u64) {
+  var rng = random.new(seed)
+  pair = pair_near_limit(edit rng)
+  jackknife = jackknife_of(each(pair.a, 1.0), values_spanning(pair, each(2, 3, 20), edit rng))
+  expect (jackknife.acceleration is none) == pair.are_equal
+}
+
+test "replicates vary if they're 2e-12 apart, and not if they're 5e-13 apart, at any scale" {
+  scale = each(1.0, 1e-200, -1.0)
+  ones = List.filled(20, scale)
+  flat = bootstrap_of(scale, ones + List.filled(19, (1.0 + 5e-13) * scale))
+  expect flat.percentile_interval(0.95) fails :no_variation
+  expect flat.standard_error > 0.0
+
+  other = (1.0 + 2e-12) * scale
+  expect bootstrap_of(scale, ones + List.filled(19, other)).percentile_interval(0.95)
+    == Interval { low: min(scale, other), high: max(scale, other) }
+}
+
+test "nothing but 0 counts as equal to 0, and nothing to its opposite" {
+  size = each((0.0).nextafter(1.0), 1e-17, F64.max_value())
+  expect jackknife_of(0.0, [each(0.0, -size), size]).acceleration is not none
+  expect jackknife_of(0.0, [0.0, -0.0]).acceleration is none
+}
+
+test "a jackknife that varies only by rounding keeps its replicates, but gives BCa no answer" {
+  replicates = [0.3, 0.30000000000000004, 0.3].list()
+  jackknife = jackknife_of(0.3, replicates)
+  expect jackknife.replicates == replicates and jackknife.acceleration is none
+  expect jackknife.standard_error > 0.0 and jackknife.bias > 0.0
+
+  var rng = random.new(1), script = Script.new(0.3, List.filled_by(99, at => F64(at + 1) / 100.0))
+  bootstrap = resample.singly(replicates).bootstrap(_ => script.next(), edit rng, replicates: 99)
+  expect bootstrap.bca_interval(jackknife) fails :flat_jackknife
+  expect has_same_ends(bootstrap.percentile_interval(0.8), Interval { low: 0.1, high: 0.9 }, 1e-15)
+}
+
+test "BCa needs its jackknife's estimate to be exactly the bootstrap's, and not just to tie" {
+  bootstrap = bootstrap_of(0.3, List.filled_by(99, at => F64(at + 1) / 100.0))
+  jackknife = jackknife_of(0.30000000000000004, [0.1, 0.2, 0.3, 0.5])
+  expect bootstrap.bca_interval(jackknife, 0.5) fails :mismatched_jackknife
 }
