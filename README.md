@@ -63,7 +63,7 @@ Coverage is approximate. Intervals tend to be too narrow if there are few units,
 
 ## Values that count as equal
 
-Two values of a statistic count as equal if they differ by at most 1e-12 times the larger of their two absolute values. In BC and BCa, a replicate that counts as equal to the estimate is a tie. Nothing is rounded, and you can't change the limit.
+Two values of a statistic count as equal if they differ by at most 1e-12 times the larger of their two absolute values. In BC and BCa, a replicate that counts as equal to the estimate is a tie. Replicates that all count as equal give no interval, and a jackknife's give no acceleration. Nothing is rounded, and you can't change the limit.
 
 No rule can always tell rounding from real variation:
 
@@ -80,9 +80,10 @@ A call fails with a `resample.Problem`, which prints as a sentence. A statistic'
 | `estimate_not_finite`, `replicate_not_finite` | The statistic gave a NaN or an infinity. To leave such resamples out, pass `if_not_finite: :skip` to `bootstrap`, and check its `skipped` count |
 | `confidence_out_of_range` | It isn't strictly between 0 and 1 |
 | `too_few_replicates` | There are fewer than two, or an interval's end would lie beyond the most extreme one |
-| `no_variation` | All the replicates are equal. The standard error is 0, but there's no interval |
+| `no_variation` | The least and the greatest replicate count as equal. There's a standard error, but no interval |
 | `one_sided` | All the replicates are on one side of the estimate, and none ties with it, so BC and BCa have no answer |
-| `flat_jackknife`, `too_skewed` | BCa has no answer, though the other intervals may |
+| `flat_jackknife` | The jackknife's least and greatest replicates count as equal, so it has no `acceleration` for BCa |
+| `too_skewed` | BCa's formula has no answer, though the other intervals may |
 | `mismatched_jackknife` | The jackknife has another estimate than the bootstrap, or its design has other units |
 
 ## What's proved
@@ -108,7 +109,8 @@ Of all three kinds of interval:
 
 - The ends are finite and in order, and neither is beyond the replicates. The call never panics.
 - Each end lies between the two sorted replicates on either side of its rank, up to rounding. The rank is (B + 1) p, where B counts the replicates that weren't skipped, and p comes from the confidence or from Efron's formula.
-- An interval is refused exactly for the causes in the table, from `confidence_out_of_range` down, and with that cause's Problem.
+- An interval is refused exactly for the causes in the table, from `confidence_out_of_range` down, and with that cause's Problem. Here `flat_jackknife` means that the jackknife has no acceleration.
+- If all the replicates count as equal, there's no interval. If all the jackknife's do, it has no acceleration, and there's no BCa interval.
 - In BC and BCa, a tie counts as half below the estimate. Which side of it the tie really falls on makes no difference to the bias correction.
 - BCa refuses a jackknife that divides your records into other units than the bootstrap did.
 
@@ -124,6 +126,7 @@ Of all three kinds of interval:
 ### What's only tested
 
 - The formulas for standard errors, bias and acceleration, and that they never give a NaN.
+- That a jackknife has an acceleration whenever its replicates vary.
 - Where an end lies between its two replicates, and that it's exactly the replicate at a rank that's a whole number.
 - That clusters are numbered in the order in which their keys first appear.
 - That BCa accepts the same units from another kind of design, such as blocks of one for single records.

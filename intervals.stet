@@ -99,9 +99,10 @@ fn tail_probability(confidence: F64) -> F64 fails Problem {
 }
 
 // Equal replicates, as from 30 patients of whom none relapsed, would give an interval of no width.
-// That would claim a certainty that the data doesn't support.
+// That would claim a certainty that the data doesn't support, and so would one whose width is only
+// rounding.
 fn Bootstrap.check_variation(self) fails Problem {
-  if @replicates.all(replicate => replicate == @replicates[0]) { fail :no_variation }
+  if ties.are_all_tied(@replicates) { fail :no_variation }
 }
 
 fn Bootstrap.interval_between(self, low_level: F64, high_level: F64) -> Interval fails Problem {

@@ -12,7 +12,7 @@ pub type Jackknife {
   // the blocks are `:moving`. It then also reflects that records near the ends are in fewer blocks.
   pub readonly bias: F64,
   // BCa's measure of how fast the standard error changes with the true value. It's none if the
-  // replicates are all equal.
+  // replicates all count as equal.
   pub readonly acceleration: F64?,
   layout: Layout,
 }
@@ -61,11 +61,14 @@ pub fn Design.jackknife<T: Copy, E>(self, statistic: fn([T]) -> F64 fails E) -> 
   // The replicates share most of their records, so they vary far less than new samples would.
   units = @effective_units()
   inflation = units - 1.0
+
+  // Skewness has no scale, so that of mere rounding errors would be as large as a real one.
+  skewness = if ties.are_all_tied(replicates) { none } else { moments.skewness(replicates) }
   Jackknife {
     estimate,
     standard_error: moments.root_mean_square_deviation(replicates) * inflation.sqrt(),
     bias: moments.mean_excess(replicates, estimate) * inflation,
-    acceleration: moments.skewness(replicates).map(skewness => -skewness / (6.0 * units.sqrt())),
+    acceleration: skewness.map(skew => -skew / (6.0 * units.sqrt())),
     replicates,
     layout: @layout(),
   }

@@ -24,7 +24,8 @@ import ./ties
 
 part design, bootstrap, jackknife, intervals, terms, interval_terms, lemmas
 
-// Why the data can't give an answer.
+// Why the data can't give an answer. Two values of a statistic count as equal, or tie, if they
+// differ by at most 1e-12 times the larger of their absolute values.
 pub type Problem =
   // The records make only this many units, and resampling needs two.
   | too_few_units(Int)
@@ -40,14 +41,14 @@ pub type Problem =
   | replicate_not_finite(Int)
   // The confidence isn't strictly between 0 and 1.
   | confidence_out_of_range
-  // All the replicates are equal, so they say nothing about how wide an interval should be.
+  // All the replicates count as equal, so they say nothing about how wide an interval should be.
   | no_variation
   // All the replicates are on one side of the estimate, and none ties with it, so the bias
   // correction would be infinite.
   | one_sided
   // The jackknife that was given for a BCa interval is of another statistic or design.
   | mismatched_jackknife
-  // The jackknife's replicates are all equal, as a median's can be, so BCa has no acceleration.
+  // The jackknife's replicates all count as equal, as a median's can, so BCa has no acceleration.
   | flat_jackknife
   // The statistic is so skewed that BCa's formula has no answer at this confidence.
   | too_skewed

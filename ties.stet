@@ -6,3 +6,10 @@ pub fn is_tie(a: F64, b: F64) -> Bool {
   // Near the limit this product is exact, where 1e-12 times a tiny value would be rounded.
   (a - b).abs() * 1e12 <= max(a.abs(), b.abs())
 }
+
+// Says whether the least and the greatest of some finite values count as equal.
+pub fn are_all_tied(values: [F64]) -> Bool {
+  least = values.min() else return true
+  greatest = values.max() else return true
+  is_tie(least, greatest)
+}
