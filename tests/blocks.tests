@@ -121,3 +121,8 @@ test "a series needs two records" {
   expect resample.in_blocks(numbered(0), 1) fails :too_few_units(0)
   expect resample.in_blocks(numbered(1), 1) fails :too_few_units(1)
 }
+
+test "the numbers 1 to 100 can't be resampled in blocks of 99" {
+  series = List.filled_by(100, at => F64(at + 1))
+  expect resample.in_blocks(series, 99) fails :block_length_out_of_range
+}
