@@ -7,7 +7,7 @@ pub type Design<T: Copy> { pub readonly records: List<T>, units: Units<T> }
   claim @unit_count() >= 2
   claim if @units is :clustered(clusters) { clusters.divides(@records) }
   claim if @units is :overlapping(shape) {
-    1 <= shape.length < @records.size and shape.count <= @records.size
+    1 <= shape.length and 2 * shape.length <= @records.size and shape.count <= @records.size
   }
 
 type Units<T: Copy> = single | clustered(Clusters<T>) | overlapping(Blocks)
@@ -74,7 +74,7 @@ pub fn by_cluster<T: Copy, K: Key + Copy>(records: [T], key: fn(T) -> K) -> Desi
 // still be a small part of the series.
 pub fn in_blocks<T: Copy>(series: [T], length: Int, kind: BlockKind = :circular) -> Design<T>
     fails Problem {
-  claim succeeds == (1 <= length < series.size)
+  claim succeeds == (1 <= length and 2 * length <= series.size)
   claim if succeeds { identical(result.records, series) }
   claim if succeeds {
     match kind {

@@ -117,9 +117,33 @@ test "a block has to hold some of the records, but not all" {
   expect resample.in_blocks(numbered(5), length, kind) fails :block_length_out_of_range
 }
 
+test "a series is accepted exactly if it holds two whole blocks" {
+  size = each(2..=21)
+  length = each(1..=size)
+  kind = each(BlockKind.all)
+  whole_blocks = numbered(size).chunks(length).list().count(block => block.size == length)
+  if whole_blocks < 2 {
+    expect resample.in_blocks(numbered(size), length, kind) fails :block_length_out_of_range
+    return
+  }
+
+  // Whichever block is left out, another block's worth of records remains.
+  design = resample.in_blocks(numbered(size), length, kind)
+  expect numbered(design.unit_count()).all(unit => design.without(unit).size >= length)
+}
+
+test "a block may hold half of the series, rounded down" {
+  (size, longest) = each((100, 50), (101, 50), (3, 1), (2, 1))
+  series = numbered(size)
+  kind = each(BlockKind.all)
+  expect resample.in_blocks(series, longest, kind).records == series
+  expect resample.in_blocks(series, each(longest + 1, 99), kind) fails :block_length_out_of_range
+}
+
 test "a series needs two records" {
-  expect resample.in_blocks(numbered(0), 1) fails :too_few_units(0)
-  expect resample.in_blocks(numbered(1), 1) fails :too_few_units(1)
+  kind = each(BlockKind.all)
+  expect resample.in_blocks(numbered(0), 1, kind) fails :too_few_units(0)
+  expect resample.in_blocks(numbered(1), 1, kind) fails :too_few_units(1)
 }
 
 test "the numbers 1 to 100 can't be resampled in blocks of 99" {
