@@ -19,6 +19,7 @@
 7. If my data can't support an answer, I'm told why, and never handed a NaN or a made-up interval. An interval's ends are finite, in order and within the replicates.
 8. A replicate that counts as equal to my estimate never tilts a bias correction to one side. README.md says which values count as equal.
 9. If all of my replicates count as equal, I get no interval.
+10. I never get a design in blocks from a series that doesn't hold two whole blocks.
 
 ## Other rules
 - Clusters are numbered in the order in which their keys first appear. Circular and moving blocks are numbered by where they start.

@@ -42,7 +42,7 @@ A design says which records make one *unit*, to be drawn or left out together.
 | Come in groups | `by_cluster(records, key)` | All the records with one key |
 | Are a series, and neighbors are alike | `in_blocks(series, length)` | `length` consecutive records |
 
-Blocks are `:circular` unless you pass another kind: one starts at each record, and may wrap around to the first. `:moving` blocks start only where they fit. With both, a resample's last block is cut short to keep the series' size. `:disjoint` blocks don't overlap, and are treated as clusters, so a short last one makes the size vary.
+Blocks are `:circular` unless you pass another kind: one starts at each record, and may wrap around to the first. `:moving` blocks start only where they fit. With both, a resample's last block is cut short to keep the series' size. `:disjoint` blocks don't overlap, and are treated as clusters, so a short last one makes the size vary. A block of any kind may hold at most half of the series.
 
 Records near the ends are in fewer `:moving` blocks, and that shows up as `bias`, even for a mean. So use circular blocks if you want `bias`, BC or BCa.
 
@@ -76,7 +76,7 @@ A call fails with a `resample.Problem`, which prints as a sentence. A statistic'
 
 | Problem | Cause |
 |-|-|
-| `too_few_units`, `unmatched_pairs`, `block_length_out_of_range` | Fewer than two units, lists of different sizes, or a block that's empty or the whole series |
+| `too_few_units`, `unmatched_pairs`, `block_length_out_of_range` | Fewer than two units, lists of different sizes, or a block that's empty or more than half of the series |
 | `estimate_not_finite`, `replicate_not_finite` | The statistic gave a NaN or an infinity. To leave such resamples out, pass `if_not_finite: :skip` to `bootstrap`, and check its `skipped` count |
 | `confidence_out_of_range` | It isn't strictly between 0 and 1 |
 | `too_few_replicates` | There are fewer than two, or an interval's end would lie beyond the most extreme one |
@@ -94,7 +94,7 @@ Of designs and resamples:
 - Each pair that's drawn is one of your pairs.
 - A resample of circular or moving blocks is as long as the series, and is made of runs of consecutive records.
 - A resample's units are the generator's next picks, in order, and it takes nothing else from the generator.
-- A design is refused only for the causes in the first row above.
+- A design is refused exactly for the causes in the first row above. So a series that's accepted in blocks holds two whole blocks.
 
 Of the bootstrap and the jackknife:
 

@@ -71,7 +71,7 @@ pub fn by_cluster<T: Copy, K: Key + Copy>(records: [T], key: fn(T) -> K) -> Desi
 
 // For a series in which neighbors resemble each other, such as latencies in the order in which they
 // were measured. A unit is `length` consecutive records, which should span that resemblance and
-// still be a small part of the series.
+// still be a small part of the series. A block that's more than half of it is refused.
 pub fn in_blocks<T: Copy>(series: [T], length: Int, kind: BlockKind = :circular) -> Design<T>
     fails Problem {
   claim succeeds == (1 <= length and 2 * length <= series.size)
@@ -85,7 +85,9 @@ pub fn in_blocks<T: Copy>(series: [T], length: Int, kind: BlockKind = :circular)
   }
 
   if series.size < 2 { fail :too_few_units(series.size) }
-  if not (1 <= length < series.size) { fail :block_length_out_of_range }
+
+  // A longer block would make every resample much like the series, and intervals far too narrow.
+  if not (1 <= length <= series.size / 2) { fail :block_length_out_of_range }
 
   count = match kind {
     :circular => series.size

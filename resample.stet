@@ -31,7 +31,7 @@ pub type Problem =
   | too_few_units(Int)
   // The two lists of matched records have these different sizes.
   | unmatched_pairs(Int, Int)
-  // A block has to hold at least one record, and fewer than all of them.
+  // A block has to hold at least one record, and at most half of them.
   | block_length_out_of_range
   // A standard error needs two replicates, and an interval needs enough to reach both of its ends.
   | too_few_replicates
@@ -58,7 +58,8 @@ Problem is Shown {
     match self {
       :too_few_units(count) => "resampling needs at least 2 units, and the sample has {count}"
       :unmatched_pairs(first, second) => "can't pair {first} records with {second}"
-      :block_length_out_of_range => "a block has to hold at least one record, and not all of them"
+      :block_length_out_of_range =>
+        "a block has to hold at least one record, and at most half of them"
       :too_few_replicates => "the bootstrap needs more replicates"
       :estimate_not_finite => "the statistic is NaN or infinite on the original records"
       :replicate_not_finite(index) => "the statistic is NaN or infinite on replicate {index}"

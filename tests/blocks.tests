@@ -13,8 +13,8 @@ fn all_blocks(size: Int, length: Int, kind: BlockKind) -> List<List<Int>> {
 }
 
 test "a resample is consecutive blocks, one after another" {
-  size = each(2..10)
-  length = each(1..size)
+  size = each(2..18)
+  length = each(1..=size / 2)
   kind = each(BlockKind.all)
   blocks = all_blocks(size, length, kind)
   design = resample.in_blocks(numbered(size), length, kind)
@@ -29,8 +29,8 @@ test "a resample is consecutive blocks, one after another" {
 }
 
 test "the replicates are what deleting each block by hand gives" {
-  size = each(2..10)
-  length = each(1..size)
+  size = each(2..18)
+  length = each(1..=size / 2)
   kind = each(BlockKind.all)
   series = numbered(size)
   expected = all_blocks(size, length, kind)
@@ -70,7 +70,7 @@ test "the block jackknife of a mean gives the overlapping batch means estimate" 
 
 // The square of a mean is too large by the mean's variance, on average.
 test "in circular blocks, the bias of a squared mean is the mean's variance" {
-  length = each(1..26)
+  length = each(1..=13)
   spread = plug_in_variance(block_means(spatial_scores, length, :circular))
   jackknife = resample.in_blocks(spatial_scores, length).jackknife(sample => mean(sample).powi(2))
   expect jackknife.bias.is_near(spread * F64(length) / F64(26 - length), 1e-9)
@@ -78,7 +78,7 @@ test "in circular blocks, the bias of a squared mean is the mean's variance" {
 
 // Records near the ends are in fewer blocks, so the blocks' mean isn't the series' mean.
 test "in moving blocks, the bias of a mean is how far it's above the mean of the blocks" {
-  length = each(1..26)
+  length = each(1..=13)
   expected = mean(spatial_scores) - mean(block_means(spatial_scores, length, :moving))
   jackknife = resample.in_blocks(spatial_scores, length, :moving).jackknife(mean)
   expect jackknife.bias.is_near(expected, 1e-11)
@@ -105,14 +105,14 @@ test "the acceleration of a mean in blocks is a sixth of the skewness of all its
 // The skewness of a mean of k independent blocks is that of one block, over the root of k.
 test "the acceleration counts a part of a block, if the length doesn't divide the series" {
   kind = each(BlockKind.circular, :moving)
-  length = each(3, 4, 7, 20)
+  length = each(3, 4, 7, 12)
   expected = skewness(block_means(spatial_scores, length, kind)) / (26.0 / F64(length)).sqrt() / 6.0
   jackknife = resample.in_blocks(spatial_scores, length, kind).jackknife(mean)
   expect jackknife.acceleration is some(acceleration) and acceleration.is_near(expected, 1e-12)
 }
 
-test "a block has to hold some of the records, but not all" {
-  length = each(Int.min_value(), -1, 0, 5, 6, Int.max_value())
+test "a block has to hold at least one record, and at most half of them" {
+  length = each(Int.min_value(), -1, 0, 3, 4, 5, 6, Int.max_value())
   kind = each(BlockKind.all)
   expect resample.in_blocks(numbered(5), length, kind) fails :block_length_out_of_range
 }

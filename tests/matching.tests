@@ -3,16 +3,19 @@ import random
 import resample { BlockKind, Design }
 import ./helpers { Script, numbered }
 
-// Every design of three to five numbered records, with up to three clusters.
+// Every design of three to five numbered records, with up to three clusters, and up to eight
+// records in every length and kind of block.
 fn small_designs() -> List<Design<Int>> {
   var designs = List<Design<Int>>()
-  for size in 3..=5 {
+  for size in 3..=8 {
     records = numbered(size)
     designs.push(resample.singly(records))
     designs.push(resample.by_cluster(records, record => -record))
-    for length in 1..size {
+    for length in 1..=size / 2 {
       for kind in BlockKind.all { designs.push(resample.in_blocks(records, length, kind)) }
     }
+
+    if size > 5 { continue }
 
     // A record's key is one digit of this number in base 3. The last record's is always 0.
     for keys in 1..(3).pow(size - 1) {

@@ -6,7 +6,7 @@ test "each problem prints its own sentence" {
     (Problem.unmatched_pairs(3, 2), "can't pair 3 records with 2"),
     (
       Problem.block_length_out_of_range,
-      "a block has to hold at least one record, and not all of them",
+      "a block has to hold at least one record, and at most half of them",
     ),
     (Problem.too_few_replicates, "the bootstrap needs more replicates"),
     (Problem.estimate_not_finite, "the statistic is NaN or infinite on the original records"),
