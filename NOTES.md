@@ -1,14 +1,5 @@
 # Notes
 
-## Open questions
-- "Bias-corrected" may mean Efron's BC interval or his BCa interval, so both are offered. BCa takes a jackknife as an argument, so that its extra evaluations of the statistic are never hidden.
-- "Matched pairs" is read as two lists that are matched by position. Pairs that are rows of one list, with an id in common, are clusters of two.
-- Should replicates that differ only by rounding count as equal? Today they don't, and README.md tells users to round their statistic. If 10 of 30 patients are well before a treatment and 13 after, BCa can give 0.000 to 0.300 for the change of the means, and -0.033 to 0.267 for the mean of the changes. And 55 readings of 36.6 in uneven units get an interval that's 1e-14 wide and misses 36.6, which strains rule 7. A tolerance would mend both, but it would have to guess the statistic's rounding error, and would change some results that users have recorded.
-- Should `:moving` blocks report a bias? Today they do, though much of it comes from drawing the ends less. Take 1,000 latencies near 20 ms whose first ten are 500, in blocks of 50. Their mean has no bias, but the bootstrap reports -4.2 and the jackknife 4.2, three times the standard error. The alternative is to withhold the bias, BC and BCa for such blocks.
-- Should a block that's over half of the series be refused, as one cluster is? Today it's accepted. For the mean of 100 independent values, a 95% interval holds the truth in 93% of studies with circular blocks of 10, 75% with 50, 55% with 90 and 23% with 99.
-- Should an interval of no width be refused? Today it's only refused if every replicate is equal. A median of ratings that's 3 in 99.8% of resamples gets the interval from 3 to 3.
-- Should BCa run the jackknife itself? Today it accepts the jackknife of other records, such as the same series shuffled, if the estimate and the units' positions are the same. Running it would rule that out, but would change the call and hide the cost.
-
 ## Rules that must always hold
 1. The same records and random numbers give me the same intervals, to the last bit.
 2. A cluster is drawn or left out whole, wherever its records are in my list.

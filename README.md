@@ -59,7 +59,7 @@ Records near the ends are in fewer `:moving` blocks, and that shows up as `bias`
 
 The numbers shown are the defaults. Records are copied into each sample, so if yours are large or can't be copied, resample their positions.
 
-Coverage is approximate. Intervals tend to be too narrow if there are few units, or if blocks are shorter than the correlation lasts or are much of the series. The jackknife, and so BCa, is unreliable for a statistic that isn't smooth, such as a median.
+Coverage is approximate. Intervals tend to be too narrow if there are few units, or if blocks are shorter than the correlation lasts or are much of the series. The jackknife, and so BCa, is unreliable for a statistic that isn't smooth, such as a median. An interval can have no width even though the replicates vary: if nearly every resample of some ratings has the median 3, it runs from 3 to 3.
 
 ## Values that count as equal
 

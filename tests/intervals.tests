@@ -52,6 +52,22 @@ test "records that are all alike give no interval" {
   expect bootstrap.bca_interval(design.jackknife(mean)) fails :no_variation
 }
 
+test "replicates that vary get an interval, even one of no width" {
+  ratings = [(1.0, 5), (2.0, 10), (3.0, 20), (4.0, 10), (5.0, 5)].flat_map(
+    ((rating, count)) => List.filled(count, rating)
+  )
+
+  var rng = random.new(2027)
+  bootstrap = resample.singly(ratings).bootstrap(median, edit rng)
+  expect bootstrap.percentile_interval(0.95) == Interval { low: 3.0, high: 3.0 }
+  expect bootstrap.bias_corrected_interval(0.95) == Interval { low: 3.0, high: 3.0 }
+}
+
+fn median(values: [F64]) -> F64 {
+  in_order = values.sorted()
+  (in_order[(values.size - 1) / 2] + in_order[values.size / 2]) / 2.0
+}
+
 test "percentile intervals are nested, and lie within the replicates" (values: List<F64>) {
   replicates = values.filter(value => value.is_finite()) + [-1.0, 0.0, 1.0]
   bootstrap = bootstrap_of(0.0, replicates)
