@@ -126,6 +126,7 @@ Of all three kinds of interval:
 ### What's only tested
 
 - The formulas for standard errors, bias and acceleration, and that they never give a NaN.
+- That the floating-point comparison in the code and the claims puts the limit at exactly 1e-12, at every scale.
 - That a jackknife has an acceleration whenever its replicates vary.
 - Where an end lies between its two replicates, and that it's exactly the replicate at a rank that's a whole number.
 - That clusters are numbered in the order in which their keys first appear.

@@ -1,7 +1,7 @@
 // Real statistics whose rounding errors could hide a tie, or pass for variation.
 import random
 import resample { Design, Interval }
-import ./helpers { mean }
+import ./helpers { mean, spatial_scores }
 
 fn bca<T: Copy>(design: Design<T>, statistic: fn([T]) -> F64, seed: u64) -> Interval {
   var rng = random.new(seed)
@@ -75,4 +75,18 @@ fn expect_no_interval<T: Copy>(design: Design<T>, statistic: fn([T]) -> F64) {
   expect bootstrap.bias_corrected_interval() fails :no_variation
   expect bootstrap.bca_interval(jackknife) fails :no_variation
   expect jackknife.acceleration is none
+}
+
+// README.md gives these two limits of the rule, and what to do about each.
+test "a statistic whose exact value is 0 has to be rounded by its user" {
+  design = resample.in_blocks(List.filled(55, 36.6), 10, :disjoint)
+  expect design.jackknife(sample => mean(sample) - 36.6).acceleration is not none
+  expect_no_interval(design, sample => (mean(sample) - 36.6).round_to(9))
+}
+
+test "a statistic that really varies by less than 1e-12 needs its constant part taken off" {
+  design = resample.singly(spatial_scores.map(score => score + 1e14))
+  expect_no_interval(design, mean)
+  expect bca(design, sample => mean(sample.map(value => value - 1e14)), 1)
+    == bca(resample.singly(spatial_scores), mean, 1)
 }
