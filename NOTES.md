@@ -6,18 +6,25 @@
 3. The two halves of a pair stay together.
 4. The jackknife gives what I'd get by deleting each unit by hand and recomputing.
 5. Each replicate costs one evaluation of my statistic, and the estimate costs one more.
-6. A block's records are consecutive, and stay in their order. Only a circular block goes on from the last record to the first.
+6. A block's records are consecutive, and stay in their order. Only a circular block goes on from the last record to the first. With strata, all of this is within the block's stratum.
 7. If my data can't support an answer, I'm told why, and never handed a NaN or a made-up interval. An interval's ends are finite, in order and within the replicates.
 8. A replicate that counts as equal to my estimate never tilts a bias correction to one side. README.md says which values count as equal.
 9. If all of my replicates count as equal, I get no interval.
-10. I never get a design in blocks from a series that doesn't hold two whole blocks.
+10. I never get a design in blocks from a series, or with a stratum, that doesn't hold two whole blocks.
+11. Every resample has as many units from each stratum as that stratum would get alone, and no unit mixes strata.
+12. One stratum gives exactly what no strata give, to the last bit, and either's jackknife serves the other's BCa.
 
 ## Other rules
-- Clusters are numbered in the order in which their keys first appear. Circular and moving blocks are numbered by where they start.
-- A resample takes one `rng.below(design.unit_count())` for each unit in it, in order. A bootstrap leaves the generator after its last draw, even if it fails. A skipped resample isn't drawn again.
+- Clusters and strata are numbered in the order in which their keys first appear. Circular and moving blocks are numbered by where they start. Units are numbered stratum by stratum.
+- A resample takes one `rng.below(design.unit_count())` for each unit in it, in order. With strata, it takes what a resample of each stratum alone would, one stratum after another. A bootstrap leaves the generator after its last draw, even if it fails. A skipped resample isn't drawn again.
 - Of B sorted replicates, quantile p is at rank (B + 1) p, with linear interpolation. Skipped resamples count neither in B nor in a bias correction. So a 95% percentile interval needs 39 replicates, and a corrected one usually needs many more.
 - In a bias correction, a replicate that counts as equal to the estimate counts as half below it, for `one_sided` too.
 - The bootstrap's standard error divides by B - 1.
 - The jackknife's variance is k - 1 times its replicates' mean squared deviation, and its bias is k - 1 times their mean excess over the estimate. k is the number of units, or for circular and moving blocks, the series' size over the block's length. Clusters count equally, whatever their size.
+- With strata, each has the k that it would have alone, and v and t are the mean square and the mean cube of its replicates' deviations from their own mean. Sums are over strata.
+  - The jackknife's variance is Σ (k - 1) v.
+  - Its bias is Σ (k - 1), times the mean excess of all the replicates over the estimate.
+  - Its acceleration is -Σ ((k - 1)³ t / k²), divided by 6 (Σ ((k - 1)² v / k))^1.5. There's none if each stratum's replicates count as equal among themselves.
+- Records that are refused without strata keep that refusal. After that, a cluster in two strata is reported before a stratum that's too small.
 - A standard error or a bias that's too large for an F64 is infinite.
 - The jackknife never skips a replicate that isn't finite, since its formulas need every unit.
