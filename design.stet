@@ -1,30 +1,10 @@
-// How the records are divided into the units that are drawn or left out.
+// The records to resample, and the ways to choose their units.
 
 part of resample
 
 // A copy of the records, and the units in which they're resampled.
 pub type Design<T: Copy> { pub readonly records: List<T>, units: Units<T> }
-  claim @unit_count() >= 2
-  claim if @units is :clustered(clusters) { clusters.divides(@records) }
-  claim if @units is :overlapping(shape) {
-    1 <= shape.length and 2 * shape.length <= @records.size and shape.count <= @records.size
-  }
-
-type Units<T: Copy> = single | clustered(Clusters<T>) | overlapping(Blocks)
-
-// A block of `length` records starts at each of the first `count` positions.
-type Blocks { length: Int, count: Int }
-
-// What a result keeps of its design, so that BCa can tell whether two results have the same units.
-// It doesn't say how the design was made, so single records are the same as blocks or clusters of
-// one.
-data Layout { record_count: Int, unit_count: Int, grouping: Grouping }
-
-type Grouping =
-  // Each unit is this many consecutive records, from the position that's its number.
-  | runs(Int)
-  // The number of each record's unit.
-  | labeled(Frozen<List<Int>>)
+  claim @units.fit(@records)
 
 pub type BlockKind =
   // A block starts at every record, and may wrap around to the first. All records count equally.
@@ -40,7 +20,7 @@ pub fn singly<T: Copy>(records: [T]) -> Design<T> fails Problem {
   claim if succeeds { identical(result.records, records) and result.is_single() }
 
   if records.size < 2 { fail :too_few_units(records.size) }
-  Design { records: copy records, units: :single }
+  Design { records: copy records, units: :single(records.size) }
 }
 
 // For two lists that are matched by position, such as readings before and after a treatment. Each
@@ -111,41 +91,15 @@ fn by_keys<T: Copy, K: Key + Copy>(records: [T], keys: [K]) -> Design<T> fails P
 }
 
 // The number of different units that can be drawn or left out.
-pub fn Design.unit_count(self) -> Int {
-  match @units {
-    :single => @records.size
-    :clustered(clusters) => clusters.members.size
-    :overlapping(shape) => shape.count
-  }
-}
+pub fn Design.unit_count(self) -> Int { @units.count() }
 
 // Returns one resample, whose units are drawn with replacement.
 pub fn Design.draw(self, edit rng: random.Rng) -> List<T> {
   claim @is_resample(result)
-  claim @is_made_of(result, @next_picks(old rng))
-  claim identical(rng, @after_picks(old rng, @pick_count()))
+  claim @is_drawn_by(result, old rng)
+  claim identical(rng, @after_draw(old rng))
 
-  count = @unit_count()
-  picks = List.filled_by(@units_per_resample(), done => {
-    invariant identical(rng, @after_picks(old rng, done))
-
-    rng.below(count)
-  })
-
-  prove identical(picks, @next_picks(old rng))
-  @gather(picks)
-}
-
-fn Design.gather(self, picks: [Int]) -> List<T> {
-  proved require picks.size == @units_per_resample()
-  proved require every pick in picks { 0 <= pick < @unit_count() }
-  claim @is_made_of(result, picks)
-
-  match @units {
-    :single => picks.map(pick => @records[pick])
-    :clustered(clusters) => clusters.gather(picks)
-    :overlapping(shape) => blocks.gather(@records, shape.length, picks)
-  }
+  @units.draw(@records, edit rng)
 }
 
 // Returns the records that aren't in a unit, in their original order. Units count from 0.
@@ -153,15 +107,10 @@ pub fn Design.without(self, unit: Int) -> List<T> {
   require 0 <= unit < @unit_count()
   claim identical(result, @deleted_by_hand(unit))
 
-  match @units {
-    :single => blocks.without(@records, 1, unit)
-    :clustered(clusters) => clusters.without(@records, unit)
-    :overlapping(shape) => blocks.without(@records, shape.length, unit)
-  }
+  @units.without(@records, unit)
 }
 
-// Turns `without(unit - 1)` into `without(unit)`. Building each anew would take several times as
-// long as a cheap statistic does.
+// Turns `without(unit - 1)` into `without(unit)`.
 fn Design.leave_out_next(self, unit: Int, edit rest: List<T>) {
   from self
   require 1 <= unit < @unit_count()
@@ -169,36 +118,10 @@ fn Design.leave_out_next(self, unit: Int, edit rest: List<T>) {
     identical(rest, @deleted_by_hand(unit))
   }
 
-  match @units {
-    :single => blocks.slide(@records, 1, unit, edit rest)
-    :clustered(_) => rest = @without(unit)
-    :overlapping(shape) => blocks.slide(@records, shape.length, unit, edit rest)
-  }
+  @units.leave_out_next(@records, unit, edit rest)
 }
 
-fn Design.layout(self) -> Layout {
-  grouping: Grouping = match @units {
-    :single => :runs(1)
-    :clustered(clusters) if clusters.members.size == @records.size => :runs(1)
-    :clustered(clusters) => :labeled(clusters.labels)
-    :overlapping(shape) => :runs(shape.length)
-  }
-
-  Layout { record_count: @records.size, unit_count: @unit_count(), grouping }
-}
-
-fn Design.units_per_resample(self) -> Int {
-  if @units is :overlapping(shape) { @records.size.ceil_div(shape.length) } else { @unit_count() }
-}
-
-// How many units would cover the records once. That's fewer than there are, if they overlap.
-fn Design.effective_units(self) -> F64 {
-  if @units is :overlapping(shape) {
-    F64(@records.size) / F64(shape.length)
-  } else {
-    F64(@unit_count())
-  }
-}
+fn Design.layout(self) -> Layout { @units.layout(@records.size) }
 
 // Returns the statistic of the original records.
 fn Design.estimate<T: Copy, E>(self, statistic: fn([T]) -> F64 fails E) -> F64 fails Problem | E {

@@ -59,7 +59,7 @@ pub fn Design.jackknife<T: Copy, E>(self, statistic: fn([T]) -> F64 fails E) -> 
   }
 
   // The replicates share most of their records, so they vary far less than new samples would.
-  units = @effective_units()
+  units = @units.effective_count(@records.size)
   inflation = units - 1.0
 
   // Skewness has no scale, so that of mere rounding errors would be as large as a real one.

@@ -19,7 +19,9 @@ internal proof fn drawn_equally_often(
 
   if design.units is :clustered(grouping) {
     prove every picks: List<Int> {
-      if design.is_made_of(sample, picks) { sample.count_of(a) == sample.count_of(b) }
+      if design.units.is_made_of(design.records, sample, picks) {
+        sample.count_of(a) == sample.count_of(b)
+      }
     } by {
       drawn_once_per_pick(grouping, design.records, picks, a)
       drawn_once_per_pick(grouping, design.records, picks, b)

@@ -3,7 +3,9 @@
 part of resample
 
 // Each record is a unit of its own.
-pub spec fn Design.is_single(self) -> Bool { @units is :single and @unit_count() == @records.size }
+pub spec fn Design.is_single(self) -> Bool {
+  @units is :single(_) and @unit_count() == @records.size
+}
 
 // The units are the groups of records whose keys are equal.
 pub spec fn Design.groups_by<T: Copy, K: Exact + Equal>(self, keys: [K]) -> Bool {
@@ -27,66 +29,24 @@ pub spec fn Design.has_blocks(self, length: Int, count: Int) -> Bool {
 
 // The records that are left, in their order, once those in a unit have been deleted.
 pub spec fn Design.deleted_by_hand(self, unit: Int) -> [T] {
-  match @units {
-    :single => blocks.outside_block(@records, 1, unit)
-    :clustered(grouping) => clusters.without_label(@records, grouping.labels, unit)
-    :overlapping(shape) => blocks.outside_block(@records, shape.length, unit)
-  }
+  @units.deleted_by_hand(@records, unit)
 }
 
-pub spec fn Design.is_resample(self, sample: [T]) -> Bool {
-  any picks: List<Int> { @is_made_of(sample, picks) }
+pub spec fn Design.is_resample(self, sample: [T]) -> Bool { @units.is_resample(@records, sample) }
+
+// The sample is made of the units that a generator picks next.
+pub spec fn Design.is_drawn_by(self, sample: [T], rng: random.Rng) -> Bool {
+  @units.is_made_of(@records, sample, @units.next_picks(@records.size, rng))
 }
 
-// The sample is the picked units, one after another. Each is whole, apart from a last overlapping
-// block that's cut short.
-pub spec fn Design.is_made_of(self, sample: [T], picks: [Int]) -> Bool {
-  size = @records.size
-  (every pick in picks { 0 <= pick < @unit_count() }) and match @units {
-    :single => picks.size == size and identical(sample, picks.map(pick => @records[pick]))
-    :clustered(grouping) => picks.size == grouping.members.size
-      and grouping.divides(@records)
-      and identical(sample, picks.flat_map(pick => grouping.members[pick]))
-    :overlapping(shape) => sample.size == size
-      and picks.size * shape.length >= size
-      and every at, record in sample {
-        identical(
-          record,
-          @records[blocks.wrapped(picks[at / shape.length] + at % shape.length, size)],
-        )
-      }
-  }
-}
-
-// How many units a resample takes. That's enough overlapping blocks to cover the series.
-pub spec fn Design.pick_count(self) -> Int {
-  match @units {
-    :single => @records.size
-    :clustered(grouping) => grouping.members.size
-    :overlapping(shape) => (@records.size + shape.length - 1) / shape.length
-  }
-}
-
-// The units that a generator picks for its next resample.
-pub spec fn Design.next_picks(self, rng: random.Rng) -> [Int] {
-  range_list(0, @pick_count()).map(done => @pick(@after_picks(rng, done)).0)
-}
-
-// The generator once it has picked this many units, and done nothing else.
-pub spec fn Design.after_picks(self, rng: random.Rng, count: Int) -> random.Rng {
-  if count <= 0 { rng } else { @pick(@after_picks(rng, count - 1)).1 }
-}
-
-// The unit that a generator picks next, and the generator afterward. A spec can't edit one.
-fn Design.pick(self, rng: random.Rng) -> (Int, random.Rng) {
-  var later = copy rng
-  unit = later.below(@unit_count())
-  (unit, later)
+// The generator once it has drawn one resample, and done nothing else.
+pub spec fn Design.after_draw(self, rng: random.Rng) -> random.Rng {
+  @units.after_picks(rng, @units.pick_count(@records.size))
 }
 
 // The generator once it has drawn this many resamples, and done nothing else.
 pub spec fn Design.after_draws(self, rng: random.Rng, count: Int) -> random.Rng {
-  if count <= 0 { rng } else { @after_picks(@after_draws(rng, count - 1), @pick_count()) }
+  if count <= 0 { rng } else { @after_draw(@after_draws(rng, count - 1)) }
 }
 
 // The statistic of each of a generator's next `count` resamples, whether or not it's finite.
@@ -102,4 +62,72 @@ pub spec fn Design.drawn_values<T: Copy, E>(
 fn Design.next_resample(self, rng: random.Rng) -> List<T> {
   var later = copy rng
   @draw(edit later)
+}
+
+// These are units of the records. There are at least two, and room for two whole blocks.
+spec fn Units.fit(self, records: [T]) -> Bool {
+  @count() >= 2 and match self {
+    :single(count) => count == records.size
+    :clustered(grouping) => grouping.divides(records)
+    :overlapping(shape) =>
+      1 <= shape.length and 2 * shape.length <= records.size and shape.count <= records.size
+  }
+}
+
+spec fn Units.deleted_by_hand(self, records: [T], unit: Int) -> [T] {
+  match self {
+    :single(_) => blocks.outside_block(records, 1, unit)
+    :clustered(grouping) => clusters.without_label(records, grouping.labels, unit)
+    :overlapping(shape) => blocks.outside_block(records, shape.length, unit)
+  }
+}
+
+spec fn Units.is_resample(self, records: [T], sample: [T]) -> Bool {
+  any picks: List<Int> { @is_made_of(records, sample, picks) }
+}
+
+// The sample is the picked units, one after another. Each is whole, apart from a last overlapping
+// block that's cut short.
+spec fn Units.is_made_of(self, records: [T], sample: [T], picks: [Int]) -> Bool {
+  size = records.size
+  (every pick in picks { 0 <= pick < @count() }) and match self {
+    :single(_) => picks.size == size and identical(sample, picks.map(pick => records[pick]))
+    :clustered(grouping) => picks.size == grouping.members.size
+      and grouping.divides(records)
+      and identical(sample, picks.flat_map(pick => grouping.members[pick]))
+    :overlapping(shape) => sample.size == size
+      and picks.size * shape.length >= size
+      and every at, record in sample {
+        identical(
+          record,
+          records[blocks.wrapped(picks[at / shape.length] + at % shape.length, size)],
+        )
+      }
+  }
+}
+
+// How many units a resample takes. That's enough overlapping blocks to cover the series.
+spec fn Units.pick_count(self, record_count: Int) -> Int {
+  match self {
+    :single(_) => record_count
+    :clustered(grouping) => grouping.members.size
+    :overlapping(shape) => (record_count + shape.length - 1) / shape.length
+  }
+}
+
+// The units that a generator picks for its next resample.
+spec fn Units.next_picks(self, record_count: Int, rng: random.Rng) -> [Int] {
+  range_list(0, @pick_count(record_count)).map(done => @pick(@after_picks(rng, done)).0)
+}
+
+// The generator once it has picked this many units, and done nothing else.
+spec fn Units.after_picks(self, rng: random.Rng, count: Int) -> random.Rng {
+  if count <= 0 { rng } else { @pick(@after_picks(rng, count - 1)).1 }
+}
+
+// The unit that a generator picks next, and the generator afterward. A spec can't edit one.
+fn Units.pick(self, rng: random.Rng) -> (Int, random.Rng) {
+  var later = copy rng
+  unit = later.below(@count())
+  (unit, later)
 }

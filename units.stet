@@ -1,0 +1,110 @@
+// How some records are divided into the units that are drawn or left out. Each method that takes
+// records has to be given the ones that were divided.
+
+part of resample
+
+type Units<T: Copy> =
+  // Each of this many records is a unit.
+  | single(Int)
+  | clustered(Clusters<T>)
+  | overlapping(Blocks)
+
+// A block of `length` records starts at each of the first `count` positions.
+type Blocks { length: Int, count: Int }
+
+// What a result keeps of its design, so that BCa can tell whether two results have the same units.
+// It doesn't say how the design was made, so single records are the same as blocks or clusters of
+// one.
+data Layout { record_count: Int, unit_count: Int, grouping: Grouping }
+
+type Grouping =
+  // Each unit is this many consecutive records, from the position that's its number.
+  | runs(Int)
+  // The number of each record's unit.
+  | labeled(Frozen<List<Int>>)
+
+fn Units.count(self) -> Int {
+  match self {
+    :single(count) => count
+    :clustered(clusters) => clusters.members.size
+    :overlapping(shape) => shape.count
+  }
+}
+
+fn Units.draw(self, records: [T], edit rng: random.Rng) -> List<T> {
+  claim if @fit(records) { @is_resample(records, result) }
+  claim if @fit(records) {
+    @is_made_of(records, result, @next_picks(records.size, old rng))
+  }
+
+  claim if @fit(records) {
+    identical(rng, @after_picks(old rng, @pick_count(records.size)))
+  }
+
+  count = @count()
+  picks = List.filled_by(@per_resample(records.size), done => {
+    invariant identical(rng, @after_picks(old rng, done))
+
+    rng.below(count)
+  })
+
+  prove if @fit(records) { identical(picks, @next_picks(records.size, old rng)) }
+  @gather(records, picks)
+}
+
+fn Units.gather(self, records: [T], picks: [Int]) -> List<T> {
+  proved require picks.size == @per_resample(records.size)
+  proved require every pick in picks { 0 <= pick < @count() }
+  claim if @fit(records) { @is_made_of(records, result, picks) }
+
+  match self {
+    :single(_) => picks.map(pick => records[pick])
+    :clustered(clusters) => clusters.gather(picks)
+    :overlapping(shape) => blocks.gather(records, shape.length, picks)
+  }
+}
+
+fn Units.without(self, records: [T], unit: Int) -> List<T> {
+  claim identical(result, @deleted_by_hand(records, unit))
+
+  match self {
+    :single(_) => blocks.without(records, 1, unit)
+    :clustered(clusters) => clusters.without(records, unit)
+    :overlapping(shape) => blocks.without(records, shape.length, unit)
+  }
+}
+
+// Turns `without(unit - 1)` into `without(unit)`. Building each anew would take several times as
+// long as a cheap statistic does.
+fn Units.leave_out_next(self, records: [T], unit: Int, edit rest: List<T>) {
+  from self, records
+  claim if identical(old rest, @deleted_by_hand(records, unit - 1)) {
+    identical(rest, @deleted_by_hand(records, unit))
+  }
+
+  match self {
+    :single(_) => blocks.slide(records, 1, unit, edit rest)
+    :clustered(_) => rest = @without(records, unit)
+    :overlapping(shape) => blocks.slide(records, shape.length, unit, edit rest)
+  }
+}
+
+fn Units.layout(self, record_count: Int) -> Layout {
+  grouping: Grouping = match self {
+    :single(_) => :runs(1)
+    :clustered(clusters) if clusters.members.size == record_count => :runs(1)
+    :clustered(clusters) => :labeled(clusters.labels)
+    :overlapping(shape) => :runs(shape.length)
+  }
+
+  Layout { record_count, unit_count: @count(), grouping }
+}
+
+fn Units.per_resample(self, record_count: Int) -> Int {
+  if self is :overlapping(shape) { record_count.ceil_div(shape.length) } else { @count() }
+}
+
+// How many units would cover the records once. That's fewer than there are, if they overlap.
+fn Units.effective_count(self, record_count: Int) -> F64 {
+  if self is :overlapping(shape) { F64(record_count) / F64(shape.length) } else { F64(@count()) }
+}
