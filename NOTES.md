@@ -28,3 +28,4 @@
 - Records that are refused without strata keep that refusal. After that, a cluster in two strata is reported before a stratum that's too small.
 - A standard error or a bias that's too large for an F64 is infinite.
 - The jackknife never skips a replicate that isn't finite, since its formulas need every unit.
+- Giving strata to a design that has some replaces them.

@@ -3,7 +3,13 @@
 part of resample
 
 // A copy of the records, and the units in which they're resampled.
-pub type Design<T: Copy> { pub readonly records: List<T>, units: Units<T> }
+pub type Design<T: Copy> {
+  pub readonly records: List<T>,
+  // The units without strata. Any strata have units of this kind, which are used instead.
+  units: Units<T>,
+  // There are never fewer than two, so that one stratum gives exactly what none give.
+  strata: Strata<T>? = none,
+}
   claim @units.fit(@records)
 
 pub type BlockKind =
@@ -46,7 +52,7 @@ pub fn by_cluster<T: Copy, K: Key + Copy>(records: [T], key: fn(T) -> K) -> Desi
     identical(result.records, records) and result.groups_by(records.map(key))
   }
 
-  by_keys(records, records.map(key))
+  by_keys(records, records.map(key), none)
 }
 
 // For a series in which neighbors resemble each other, such as latencies in the order in which they
@@ -72,13 +78,14 @@ pub fn in_blocks<T: Copy>(series: [T], length: Int, kind: BlockKind = :circular)
   count = match kind {
     :circular => series.size
     :moving => series.size - length + 1
-    :disjoint => return by_keys(series, List.filled_by(series.size, position => position / length))
+    :disjoint => return by_keys(series, List.filled_by(series.size, at => at / length), length)
   }
 
   Design { records: copy series, units: :overlapping(Blocks { length, count }) }
 }
 
-fn by_keys<T: Copy, K: Key + Copy>(records: [T], keys: [K]) -> Design<T> fails Problem {
+fn by_keys<T: Copy, K: Key + Copy>(records: [T], keys: [K], block_length: Int?) -> Design<T>
+    fails Problem {
   require records.size == keys.size
   claim succeeds == any key in keys { key != keys[0] }
   claim if succeeds {
@@ -87,19 +94,22 @@ fn by_keys<T: Copy, K: Key + Copy>(records: [T], keys: [K]) -> Design<T> fails P
 
   clusters = Clusters.of(records, keys)
   if clusters.members.size < 2 { fail :too_few_units(clusters.members.size) }
-  Design { records: copy records, units: :clustered(clusters) }
+  Design { records: copy records, units: :clustered(clusters, block_length) }
 }
 
 // The number of different units that can be drawn or left out.
-pub fn Design.unit_count(self) -> Int { @units.count() }
+pub fn Design.unit_count(self) -> Int {
+  if @strata is some(strata) { strata.start(strata.list.size) } else { @units.count() }
+}
 
-// Returns one resample, whose units are drawn with replacement.
+// Returns one resample, whose units are drawn with replacement. With strata, it's a resample of
+// the first, then one of the second, and so on.
 pub fn Design.draw(self, edit rng: random.Rng) -> List<T> {
   claim @is_resample(result)
   claim @is_drawn_by(result, old rng)
   claim identical(rng, @after_draw(old rng))
 
-  @units.draw(@records, edit rng)
+  if @strata is some(strata) { strata.draw(edit rng) } else { @units.draw(@records, edit rng) }
 }
 
 // Returns the records that aren't in a unit, in their original order. Units count from 0.
@@ -107,7 +117,11 @@ pub fn Design.without(self, unit: Int) -> List<T> {
   require 0 <= unit < @unit_count()
   claim identical(result, @deleted_by_hand(unit))
 
-  @units.without(@records, unit)
+  if @strata is some(strata) {
+    strata.without(@records, unit)
+  } else {
+    @units.without(@records, unit)
+  }
 }
 
 // Turns `without(unit - 1)` into `without(unit)`.
@@ -118,7 +132,11 @@ fn Design.leave_out_next(self, unit: Int, edit rest: List<T>) {
     identical(rest, @deleted_by_hand(unit))
   }
 
-  @units.leave_out_next(@records, unit, edit rest)
+  if @strata is none {
+    @units.leave_out_next(@records, unit, edit rest)
+  } else {
+    rest = @without(unit)
+  }
 }
 
 fn Design.layout(self) -> Layout { @units.layout(@records.size) }

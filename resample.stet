@@ -1,8 +1,9 @@
 // Bootstrap and jackknife resampling, which estimate how much a statistic would vary if its data
 // were collected again.
 //
-// Start with a Design, from `singly`, `in_pairs`, `by_cluster` or `in_blocks`. Its `bootstrap` and
-// `jackknife` take the statistic, which is any function from a sample to a number.
+// Start with a Design, from `singly`, `in_pairs`, `by_cluster` or `in_blocks`, and add
+// `within_strata` if the study fixed its groups' sizes. The design's `bootstrap` and `jackknife`
+// take the statistic, which is any function from a sample to a number.
 //
 //     design = resample.by_cluster(patients, patient => patient.hospital)
 //     var rng = random.new(2027)
@@ -22,7 +23,7 @@ import ./normal
 import ./quantiles { Ascending }
 import ./ties
 
-part design, units, bootstrap, jackknife, intervals, terms, interval_terms, lemmas
+part design, units, strata, bootstrap, jackknife, intervals, terms, interval_terms, lemmas
 
 // Why the data can't give an answer. Two values of a statistic count as equal, or tie, if they
 // differ by at most 1e-12 times the larger of their absolute values.
@@ -33,6 +34,12 @@ pub type Problem =
   | unmatched_pairs(Int, Int)
   // A block has to hold at least one record, and at most half of them.
   | block_length_out_of_range
+  // The record at this position, counting from 0, is the first whose stratum differs from that of
+  // its cluster's first record.
+  | cluster_in_two_strata(Int)
+  // The stratum whose first record is at this position, counting from 0, has fewer than two units
+  // or doesn't hold two whole blocks.
+  | stratum_too_small(Int)
   // A standard error needs two replicates, and an interval needs enough to reach both of its ends.
   | too_few_replicates
   // The statistic of the original records is NaN or infinite.
@@ -60,6 +67,10 @@ Problem is Shown {
       :unmatched_pairs(first, second) => "can't pair {first} records with {second}"
       :block_length_out_of_range =>
         "a block has to hold at least one record, and at most half of them"
+      :cluster_in_two_strata(position) =>
+        "record {position} is in another stratum than the first record of its cluster"
+      :stratum_too_small(position) =>
+        "the stratum of record {position} needs at least 2 units, or 2 whole blocks"
       :too_few_replicates => "the bootstrap needs more replicates"
       :estimate_not_finite => "the statistic is NaN or infinite on the original records"
       :replicate_not_finite(index) => "the statistic is NaN or infinite on replicate {index}"

@@ -9,7 +9,7 @@ pub spec fn Design.is_single(self) -> Bool {
 
 // The units are the groups of records whose keys are equal.
 pub spec fn Design.groups_by<T: Copy, K: Exact + Equal>(self, keys: [K]) -> Bool {
-  @units is :clustered(clusters)
+  @units is :clustered(clusters, _)
     and @unit_count() == clusters.members.size
     and clusters.labels.size == keys.size
     and every a in 0..keys.size {
@@ -68,7 +68,7 @@ fn Design.next_resample(self, rng: random.Rng) -> List<T> {
 spec fn Units.fit(self, records: [T]) -> Bool {
   @count() >= 2 and match self {
     :single(count) => count == records.size
-    :clustered(grouping) => grouping.divides(records)
+    :clustered(grouping, _) => grouping.divides(records)
     :overlapping(shape) =>
       1 <= shape.length and 2 * shape.length <= records.size and shape.count <= records.size
   }
@@ -77,7 +77,7 @@ spec fn Units.fit(self, records: [T]) -> Bool {
 spec fn Units.deleted_by_hand(self, records: [T], unit: Int) -> [T] {
   match self {
     :single(_) => blocks.outside_block(records, 1, unit)
-    :clustered(grouping) => clusters.without_label(records, grouping.labels, unit)
+    :clustered(grouping, _) => clusters.without_label(records, grouping.labels, unit)
     :overlapping(shape) => blocks.outside_block(records, shape.length, unit)
   }
 }
@@ -92,7 +92,7 @@ spec fn Units.is_made_of(self, records: [T], sample: [T], picks: [Int]) -> Bool 
   size = records.size
   (every pick in picks { 0 <= pick < @count() }) and match self {
     :single(_) => picks.size == size and identical(sample, picks.map(pick => records[pick]))
-    :clustered(grouping) => picks.size == grouping.members.size
+    :clustered(grouping, _) => picks.size == grouping.members.size
       and grouping.divides(records)
       and identical(sample, picks.flat_map(pick => grouping.members[pick]))
     :overlapping(shape) => sample.size == size
@@ -110,7 +110,7 @@ spec fn Units.is_made_of(self, records: [T], sample: [T], picks: [Int]) -> Bool 
 spec fn Units.pick_count(self, record_count: Int) -> Int {
   match self {
     :single(_) => record_count
-    :clustered(grouping) => grouping.members.size
+    :clustered(grouping, _) => grouping.members.size
     :overlapping(shape) => (record_count + shape.length - 1) / shape.length
   }
 }

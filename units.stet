@@ -6,7 +6,8 @@ part of resample
 type Units<T: Copy> =
   // Each of this many records is a unit.
   | single(Int)
-  | clustered(Clusters<T>)
+  // Disjoint blocks are clusters that have a length, by which any strata are cut anew.
+  | clustered(Clusters<T>, Int?)
   | overlapping(Blocks)
 
 // A block of `length` records starts at each of the first `count` positions.
@@ -26,8 +27,18 @@ type Grouping =
 fn Units.count(self) -> Int {
   match self {
     :single(count) => count
-    :clustered(clusters) => clusters.members.size
+    :clustered(clusters, _) => clusters.members.size
     :overlapping(shape) => shape.count
+  }
+}
+
+// Says whether a unit holds the record at a position.
+fn Units.holds(self, unit: Int, position: Int, record_count: Int) -> Bool {
+  match self {
+    :single(_) => position == unit
+    :clustered(clusters, _) => clusters.labels[position] == unit
+    :overlapping(shape) =>
+      unit <= position < unit + shape.length or position + record_count < unit + shape.length
   }
 }
 
@@ -59,7 +70,7 @@ fn Units.gather(self, records: [T], picks: [Int]) -> List<T> {
 
   match self {
     :single(_) => picks.map(pick => records[pick])
-    :clustered(clusters) => clusters.gather(picks)
+    :clustered(clusters, _) => clusters.gather(picks)
     :overlapping(shape) => blocks.gather(records, shape.length, picks)
   }
 }
@@ -69,7 +80,7 @@ fn Units.without(self, records: [T], unit: Int) -> List<T> {
 
   match self {
     :single(_) => blocks.without(records, 1, unit)
-    :clustered(clusters) => clusters.without(records, unit)
+    :clustered(clusters, _) => clusters.without(records, unit)
     :overlapping(shape) => blocks.without(records, shape.length, unit)
   }
 }
@@ -84,7 +95,7 @@ fn Units.leave_out_next(self, records: [T], unit: Int, edit rest: List<T>) {
 
   match self {
     :single(_) => blocks.slide(records, 1, unit, edit rest)
-    :clustered(_) => rest = @without(records, unit)
+    :clustered(_, _) => rest = @without(records, unit)
     :overlapping(shape) => blocks.slide(records, shape.length, unit, edit rest)
   }
 }
@@ -92,8 +103,8 @@ fn Units.leave_out_next(self, records: [T], unit: Int, edit rest: List<T>) {
 fn Units.layout(self, record_count: Int) -> Layout {
   grouping: Grouping = match self {
     :single(_) => :runs(1)
-    :clustered(clusters) if clusters.members.size == record_count => :runs(1)
-    :clustered(clusters) => :labeled(clusters.labels)
+    :clustered(clusters, _) if clusters.members.size == record_count => :runs(1)
+    :clustered(clusters, _) => :labeled(clusters.labels)
     :overlapping(shape) => :runs(shape.length)
   }
 

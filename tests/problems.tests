@@ -8,6 +8,14 @@ test "each problem prints its own sentence" {
       Problem.block_length_out_of_range,
       "a block has to hold at least one record, and at most half of them",
     ),
+    (
+      Problem.cluster_in_two_strata(4),
+      "record 4 is in another stratum than the first record of its cluster",
+    ),
+    (
+      Problem.stratum_too_small(3),
+      "the stratum of record 3 needs at least 2 units, or 2 whole blocks",
+    ),
     (Problem.too_few_replicates, "the bootstrap needs more replicates"),
     (Problem.estimate_not_finite, "the statistic is NaN or infinite on the original records"),
     (Problem.replicate_not_finite(7), "the statistic is NaN or infinite on replicate 7"),
