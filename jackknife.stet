@@ -12,7 +12,7 @@ pub type Jackknife {
   // the blocks are `:moving`. It then also reflects that records near the ends are in fewer blocks.
   pub readonly bias: F64,
   // BCa's measure of how fast the standard error changes with the true value. It's none if the
-  // replicates all count as equal.
+  // replicates all count as equal, or with strata, if each stratum's do.
   pub readonly acceleration: F64?,
   layout: Layout,
 }
@@ -58,18 +58,53 @@ pub fn Design.jackknife<T: Copy, E>(self, statistic: fn([T]) -> F64 fails E) -> 
     replicates.push(replicate)
   }
 
+  Summary { standard_error, bias, acceleration } = match @strata {
+    none => Summary.of(replicates, estimate, @units.effective_count(@records.size))
+    some(strata) => Summary.within(strata, replicates, estimate)
+  }
+
+  Jackknife { estimate, standard_error, bias, acceleration, replicates, layout: @layout() }
+}
+
+type Summary { standard_error: F64, bias: F64, acceleration: F64? }
+
+fn Summary.of(replicates: [F64], estimate: F64, units: F64) -> Summary {
   // The replicates share most of their records, so they vary far less than new samples would.
-  units = @units.effective_count(@records.size)
   inflation = units - 1.0
 
   // Skewness has no scale, so that of mere rounding errors would be as large as a real one.
   skewness = if ties.are_all_tied(replicates) { none } else { moments.skewness(replicates) }
-  Jackknife {
-    estimate,
+  Summary {
     standard_error: moments.root_mean_square_deviation(replicates) * inflation.sqrt(),
     bias: moments.mean_excess(replicates, estimate) * inflation,
     acceleration: skewness.map(skew => -skew / (6.0 * units.sqrt())),
-    replicates,
-    layout: @layout(),
+  }
+}
+
+// Each stratum's replicates are measured from their own mean, since no resample trades one
+// stratum's units for another's. For one stratum these would be the formulas above, but for
+// rounding.
+fn Summary.within<T: Copy>(strata: Strata<T>, replicates: [F64], estimate: F64) -> Summary {
+  groups = List.filled_by(
+    strata.list.size,
+    number => replicates[strata.start(number)..strata.ends[number]],
+  )
+  (central, exponent) = moments.of_groups(groups)
+
+  var inflation = math.ExactSum.new(), variance = math.ExactSum.new()
+  var squares = math.ExactSum.new(), cubes = math.ExactSum.new()
+  for number, stratum in strata.list {
+    k = stratum.units.effective_count(stratum.records.size)
+    inflation.add(k - 1.0)
+    variance.add_product(k - 1.0, central[number].square)
+    squares.add_product((k - 1.0).powi(2) / k, central[number].square)
+    cubes.add_product((k - 1.0).powi(3) / k.powi(2), central[number].cube)
+  }
+
+  is_flat = groups.all(group => ties.are_all_tied(group))
+  Summary {
+    standard_error: variance.value().sqrt().ldexp(exponent),
+    bias: moments.mean_excess(replicates, estimate) * inflation.value(),
+    acceleration: if is_flat { none } else { -cubes.value() / (6.0 * squares.value().pow(1.5)) },
   }
 }

@@ -37,6 +37,26 @@ pub fn skewness(values: [F64]) -> F64? {
   deviations.mean_power(3) / (variance * variance.sqrt())
 }
 
+// The mean square and the mean cube of some values' distances from their own mean.
+pub data Central { square: F64, cube: F64 }
+
+// Returns each group's moments, and an exponent. So that they can be added up, the distances of all
+// the groups are in units of 2^exponent. Some square is positive unless no group varies.
+pub fn of_groups(groups: [[F64]]) -> (List<Central>, Int) {
+  require groups.all(values => not values.is_empty())
+
+  all = groups.map(values => Deviations.of(values))
+
+  // A group of equal values mustn't set the unit, or large ones would hide how the others vary.
+  exponent = all.filter_map(group => if group.vary() { group.exponent } else { none }).max() else 0
+  central = all.map(group => Central {
+    square: group.mean_power(2).ldexp(2 * (group.exponent - exponent)),
+    cube: group.mean_power(3).ldexp(3 * (group.exponent - exponent)),
+  })
+
+  (central, exponent)
+}
+
 // Each value's distance from the mean, in units of 2^exponent. The unit is close to the largest
 // value, so that their powers neither overflow nor vanish.
 type Deviations { scaled: List<F64>, exponent: Int }
@@ -54,6 +74,8 @@ fn Deviations.of(values: [F64]) -> Deviations {
   mean = mean_excess(offsets, 0.0)
   Deviations { scaled: offsets.map(offset => offset - mean), exponent }
 }
+
+fn Deviations.vary(self) -> Bool { @scaled.any(deviation => deviation != 0.0) }
 
 fn Deviations.mean_power(self, power: Int) -> F64 {
   math.exact_sum(@scaled.map(deviation => deviation.powi(power))) / F64(@scaled.size)

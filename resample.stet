@@ -15,6 +15,7 @@
 
 pub module
 
+import math
 import random
 import ./blocks
 import ./clusters { Clusters }
@@ -56,6 +57,7 @@ pub type Problem =
   // The jackknife that was given for a BCa interval is of another statistic or design.
   | mismatched_jackknife
   // The jackknife's replicates all count as equal, as a median's can, so BCa has no acceleration.
+  // With strata, it's enough that each stratum's do.
   | flat_jackknife
   // The statistic is so skewed that BCa's formula has no answer at this confidence.
   | too_skewed

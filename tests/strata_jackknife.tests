@@ -1,0 +1,154 @@
+// The jackknife's formulas for designs with strata.
+import random
+import resample { BlockKind, Design, Jackknife }
+import ./helpers { Script, fingerprint, mean, numbered }
+import ./studies { Study }
+
+fn split(records: [F64], limit: F64) -> (F64, F64) {
+  (mean(records.filter(record => record < limit)), mean(records.filter(record => record >= limit)))
+}
+
+// The mean of the records that reach the limit, less the mean of the others.
+fn difference(records: [F64], limit: F64) -> F64 {
+  (a, b) = split(records, limit)
+  b - a
+}
+
+fn seven_records() -> Design<F64> {
+  resample.singly([10.0, 1.0, 14.0, 2.0, 6.0, 15.0, 21.0]).within_strata(record => record >= 10.0)
+}
+
+fn acceleration_of(jackknife: Jackknife) -> F64 { jackknife.acceleration else F64.nan() }
+
+test "a difference of means gets its textbook standard error, and no bias" {
+  var evaluations = 0
+  jackknife = seven_records().jackknife(sample => {
+    evaluations += 1
+    difference(sample, 10.0)
+  })
+
+  expect evaluations == 8 and jackknife.estimate == 12.0 and jackknife.replicates.size == 7
+  for unit, expected in [41.0 / 3.0, 37.0 / 3.0, 12.0, 10.0, 11.0, 11.5, 13.5] {
+    expect jackknife.replicates[unit].is_near(expected, 1e-14)
+  }
+
+  expect jackknife.standard_error.is_near((7.5).sqrt(), 1e-14)
+  expect jackknife.bias.is_near(0.0, 1e-14)
+  expect acceleration_of(jackknife).to_fixed(6) == "0.009740"
+}
+
+test "the standard error scales with the statistic, and the acceleration stays" {
+  scale = each(1e200, 1e-200)
+  jackknife = seven_records().jackknife(sample => difference(sample, 10.0) * scale)
+  expect (jackknife.standard_error / scale).is_near((7.5).sqrt(), 1e-14)
+  expect acceleration_of(jackknife).to_fixed(6) == "0.009740"
+}
+
+test "a ratio of means has a bias" {
+  jackknife = seven_records().jackknife(sample => {
+    (a, b) = split(sample, 10.0)
+    b / a
+  })
+
+  expect jackknife.estimate == 5.0
+  expect jackknife.standard_error.to_fixed(6) == "4.071197"
+  expect jackknife.bias.to_fixed(6) == "2.168367"
+  expect acceleration_of(jackknife).to_fixed(6) == "-0.062165"
+}
+
+test "a difference of means in each kind of block" {
+  (kind, standard_error, acceleration) = each(
+    (BlockKind.circular, "2.380476", "-0.012852"),
+    (BlockKind.moving, "2.424556", "-0.011743"),
+    (BlockKind.disjoint, "2.609788", "-0.003838"),
+  )
+
+  series = [1, 2, 3, 101, 102, 103, 104, 110, 4, 5, 6, 14].map(record => F64(record))
+  design = resample.in_blocks(series, 2, kind).within_strata(record => record > 100.0)
+  jackknife = design.jackknife(sample => difference(sample, 100.0))
+  expect jackknife.standard_error.to_fixed(6) == standard_error
+  expect acceleration_of(jackknife).to_fixed(6) == acceleration
+}
+
+test "the results are the formulas worked by hand" (start: Study) {
+  study = start.padded()
+  jackknife = study.design().jackknife(sample => fingerprint(sample) / 1e9)
+
+  var done = 0, inflation = 0.0, variance = 0.0, squares = 0.0, cubes = 0.0
+  for alone in study.separate_designs() {
+    k = match study.scheme {
+      :blocks(length, :circular | :moving) => F64(alone.records.size) / F64(length)
+      else => F64(alone.unit_count())
+    }
+
+    own = jackknife.replicates[done..done + alone.unit_count()]
+    v = mean(own.map(replicate => (replicate - mean(own)).powi(2)))
+    t = mean(own.map(replicate => (replicate - mean(own)).powi(3)))
+    done += own.size
+    inflation += k - 1.0
+    variance += (k - 1.0) * v
+    squares += (k - 1.0).powi(2) * v / k
+    cubes += (k - 1.0).powi(3) * t / (k * k)
+  }
+
+  expect jackknife.standard_error.is_near(variance.sqrt(), 1e-12)
+  expect jackknife.bias.is_near(
+    inflation * (mean(jackknife.replicates) - jackknife.estimate),
+    1e-11,
+  )
+  expect acceleration_of(jackknife).is_near(-cubes / (6.0 * squares.pow(1.5)), 1e-12)
+}
+
+test "records that only differ between strata have no error and no acceleration" {
+  design = resample.singly([1.0, 1.0, 1.0, 5.0, 5.0]).within_strata(record => record > 1.0)
+  jackknife = design.jackknife(mean)
+  expect jackknife.replicates == [3.0, 3.0, 3.0, 2.0, 2.0]
+  expect jackknife.standard_error == 0.0 and jackknife.bias.is_near(0.0, 1e-14)
+  expect jackknife.acceleration is none
+
+  var rng = random.new(2027)
+  bootstrap = design.bootstrap(mean, edit rng)
+  expect bootstrap.percentile_interval() fails :no_variation
+  expect bootstrap.bias_corrected_interval() fails :no_variation
+  expect bootstrap.bca_interval(jackknife) fails :no_variation
+}
+
+// It's of single records in two strata, which get these replicates.
+fn scripted(estimate: F64, first: [F64], second: [F64]) -> Jackknife {
+  var script = Script.new(estimate, first + second)
+  design = resample.singly(numbered(first.size + second.size)).within_strata(at => at < first.size)
+  design.jackknife(_ => script.next())
+}
+
+test "there's an acceleration unless each stratum's replicates count as equal" {
+  (near, far) = (1.0 + 0.9e-12, 1.0 + 1.1e-12)
+  expect scripted(2.0, [1.0, 1.0, near], [4.0, 4.0 * near]).acceleration is none
+  expect scripted(2.0, [1.0, 1.0, far], [4.0, 4.0 * near]).acceleration is not none
+  expect scripted(2.0, [1.0, 1.0, near], [4.0, 4.0 * far]).acceleration is not none
+}
+
+test "a stratum of huge equal replicates doesn't hide how another's tiny ones vary" {
+  tiny = [1e-300, 2e-300, 6e-300]
+  var script = Script.new(0.0, tiny)
+  alone = resample.singly(tiny).jackknife(_ => script.next())
+
+  jackknife = each(scripted(0.0, [1e300, 1e300], tiny), scripted(0.0, tiny, [1e300, 1e300]))
+  expect (jackknife.standard_error / alone.standard_error).is_near(1.0, 1e-14)
+  expect acceleration_of(jackknife).is_near(acceleration_of(alone), 1e-14)
+}
+
+test "finite replicates of any size never give a NaN" (estimate: F64, a: List<F64>, b: List<F64>) {
+  (first, second) = (a.filter(value => value.is_finite()), b.filter(value => value.is_finite()))
+  if not estimate.is_finite() or first.size < 2 or second.size < 2 { return }
+
+  jackknife = scripted(estimate, first, second)
+  expect jackknife.standard_error >= 0.0 and not jackknife.bias.is_nan()
+  if jackknife.acceleration is some(acceleration) { expect acceleration.abs() <= 1.0 / 6.0 }
+}
+
+test "the largest and the smallest replicates keep their acceleration" {
+  size = each(F64.max_value(), (1.0).ldexp(-1074))
+  jackknife = scripted(0.0, [size, -size, -size], [0.0, 0.0, 0.0, size])
+  ordinary = scripted(0.0, [1.0, -1.0, -1.0], [0.0, 0.0, 0.0, 1.0])
+  expect acceleration_of(jackknife).is_near(acceleration_of(ordinary), 1e-14)
+}
