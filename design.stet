@@ -12,6 +12,13 @@ pub type Design<T: Copy> {
 }
   claim @units.fit(@records)
 
+// What a result keeps of its design, so that BCa can tell whether two results have the same strata
+// and units.
+type Layout =
+  | whole(Division)
+  // The number of each record's stratum, and each stratum's units.
+  | stratified(Frozen<List<Int>>, List<Division>)
+
 pub type BlockKind =
   // A block starts at every record, and may wrap around to the first. All records count equally.
   | circular
@@ -139,7 +146,13 @@ fn Design.leave_out_next(self, unit: Int, edit rest: List<T>) {
   }
 }
 
-fn Design.layout(self) -> Layout { @units.layout(@records.size) }
+fn Design.layout(self) -> Layout {
+  strata = @strata else return :whole(@units.division(@records.size))
+  :stratified(
+    strata.labels,
+    strata.list.map(stratum => stratum.units.division(stratum.records.size)),
+  )
+}
 
 // Returns the statistic of the original records.
 fn Design.estimate<T: Copy, E>(self, statistic: fn([T]) -> F64 fails E) -> F64 fails Problem | E {

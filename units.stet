@@ -13,10 +13,9 @@ type Units<T: Copy> =
 // A block of `length` records starts at each of the first `count` positions.
 type Blocks { length: Int, count: Int }
 
-// What a result keeps of its design, so that BCa can tell whether two results have the same units.
-// It doesn't say how the design was made, so single records are the same as blocks or clusters of
-// one.
-data Layout { record_count: Int, unit_count: Int, grouping: Grouping }
+// Which records are in each unit. It doesn't say how the units were made, so single records are the
+// same as blocks or clusters of one.
+data Division { record_count: Int, unit_count: Int, grouping: Grouping }
 
 type Grouping =
   // Each unit is this many consecutive records, from the position that's its number.
@@ -100,7 +99,7 @@ fn Units.leave_out_next(self, records: [T], unit: Int, edit rest: List<T>) {
   }
 }
 
-fn Units.layout(self, record_count: Int) -> Layout {
+fn Units.division(self, record_count: Int) -> Division {
   grouping: Grouping = match self {
     :single(_) => :runs(1)
     :clustered(clusters, _) if clusters.members.size == record_count => :runs(1)
@@ -108,7 +107,7 @@ fn Units.layout(self, record_count: Int) -> Layout {
     :overlapping(shape) => :runs(shape.length)
   }
 
-  Layout { record_count, unit_count: @count(), grouping }
+  Division { record_count, unit_count: @count(), grouping }
 }
 
 fn Units.per_resample(self, record_count: Int) -> Int {

@@ -17,6 +17,16 @@ pub fn skewness(values: [F64]) -> F64 {
   mean(values.map(value => (value - center).powi(3))) / plug_in_variance(values).pow(1.5)
 }
 
+// The mean of the values below a limit, and the mean of the others.
+pub fn split_means(values: [F64], limit: F64) -> (F64, F64) {
+  (mean(values.filter(value => value < limit)), mean(values.filter(value => value >= limit)))
+}
+
+pub fn difference(values: [F64], limit: F64) -> F64 {
+  (below, others) = split_means(values, limit)
+  others - below
+}
+
 // A statistic that changes if any record is added, lost or moved.
 pub fn fingerprint(records: [Int]) -> F64 {
   var hash = 1

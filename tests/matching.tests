@@ -2,6 +2,7 @@
 import random
 import resample { BlockKind, Design }
 import ./helpers { Script, numbered }
+import ./studies { units_of }
 
 // Every design of three to five numbered records, with up to three clusters, and up to eight
 // records in every length and kind of block.
@@ -26,12 +27,6 @@ fn small_designs() -> List<Design<Int>> {
   designs
 }
 
-// The records in each unit, which are the ones that leaving it out deletes.
-fn units_of(design: Design<Int>) -> List<List<Int>> {
-  numbered(design.unit_count())
-    .map(unit => design.records.filter(record => not design.without(unit).has(record)))
-}
-
 // A statistic that's 50 on the records and then counts up from 1, so that only units can differ.
 fn counting() -> Script { Script.new(50.0, numbered(99).map(index => F64(index + 1))) }
 
@@ -53,6 +48,47 @@ test "BCa accepts a jackknife exactly when its units are the bootstrap's, howeve
     bootstrap = design.bootstrap(_ => script.next(), edit rng, replicates: 99)
     for deleted, jackknife in jackknives {
       expect is_accepted(bootstrap, jackknife) == (units[drawn] == units[deleted])
+    }
+  }
+}
+
+// Eight records in each scheme, and in each of the ways below to put them in strata. A stratum is
+// named by its first record, so that only who shares one matters.
+fn stratified_designs() -> List<(Design<Int>, List<Int?>)> {
+  records = numbered(8)
+  var plain = [resample.singly(records)].list()
+  for keys in ["76543210", "00112233", "01010101", "01012323", "01234455", "00123456"] {
+    plain.push(resample.by_cluster(records, record => keys[record]))
+  }
+
+  for kind in BlockKind.all {
+    for length in 1..=2 { plain.push(resample.in_blocks(records, length, kind)) }
+  }
+
+  var designs = plain.map(design => (design, List<Int?>.filled(8, 0)))
+  for keys in ["AAAAAAAA", "AAAABBBB", "BBBBAAAA", "AAABBBBB", "ABABABAB", "AABBAABB", "AABBCCCC"] {
+    for design in plain {
+      stratified = design.within_strata(record => keys[record]) catch _ { continue }
+      designs.push((stratified, records.map(record => keys.find(keys[record]))))
+    }
+  }
+
+  designs
+}
+
+test "BCa accepts a jackknife exactly when its strata and its units are the bootstrap's" {
+  designs = stratified_designs()
+  divisions = designs.map(((design, strata)) => (units_of(design), copy strata))
+  jackknives = designs.map(((design, _)) => {
+    var script = counting()
+    design.jackknife(_ => script.next())
+  })
+
+  for drawn, (design, _) in designs {
+    var rng = random.new(1), script = counting()
+    bootstrap = design.bootstrap(_ => script.next(), edit rng, replicates: 99)
+    for deleted, jackknife in jackknives {
+      expect is_accepted(bootstrap, jackknife) == (divisions[drawn] == divisions[deleted])
     }
   }
 }

@@ -1,18 +1,8 @@
 // The jackknife's formulas for designs with strata.
 import random
 import resample { BlockKind, Design, Jackknife }
-import ./helpers { Script, fingerprint, mean, numbered }
+import ./helpers { Script, difference, fingerprint, mean, numbered, split_means }
 import ./studies { Study }
-
-fn split(records: [F64], limit: F64) -> (F64, F64) {
-  (mean(records.filter(record => record < limit)), mean(records.filter(record => record >= limit)))
-}
-
-// The mean of the records that reach the limit, less the mean of the others.
-fn difference(records: [F64], limit: F64) -> F64 {
-  (a, b) = split(records, limit)
-  b - a
-}
 
 fn seven_records() -> Design<F64> {
   resample.singly([10.0, 1.0, 14.0, 2.0, 6.0, 15.0, 21.0]).within_strata(record => record >= 10.0)
@@ -46,7 +36,7 @@ test "the standard error scales with the statistic, and the acceleration stays" 
 
 test "a ratio of means has a bias" {
   jackknife = seven_records().jackknife(sample => {
-    (a, b) = split(sample, 10.0)
+    (a, b) = split_means(sample, 10.0)
     b / a
   })
 

@@ -1,0 +1,87 @@
+// Bootstraps and intervals of designs with strata.
+import random
+import resample { Bootstrap, Design, Interval }
+import ./helpers { difference, fingerprint, mean, numbered }
+import ./studies { Study }
+
+fn ends(interval: Interval) -> Text { "{interval.low.to_fixed(4)} to {interval.high.to_fixed(4)}" }
+
+data Patient { hospital: Int, outcome: F64 }
+
+fn Patient.arm(self) -> Int { @hospital % 2 }
+
+fn arm_difference(patients: [Patient]) -> F64 {
+  mean(patients.filter(patient => patient.arm() == 1).map(patient => patient.outcome))
+    - mean(patients.filter(patient => patient.arm() == 0).map(patient => patient.outcome))
+}
+
+test "a trial with five hospitals in each arm needs its arms as strata" {
+  patients =
+    List.filled_by(47, i => Patient { hospital: i % 10, outcome: F64((i % 10).pow(2) + i % 3) })
+  plain = resample.by_cluster(patients, patient => patient.hospital)
+  var rng = random.new(2027)
+  expect plain.bootstrap(arm_difference, edit rng) fails :replicate_not_finite(324)
+
+  design = plain.within_strata(patient => patient.arm())
+  rng = random.new(2027)
+  bootstrap = design.bootstrap(arm_difference, edit rng)
+  jackknife = design.jackknife(arm_difference)
+  expect bootstrap.estimate.to_fixed(4) == "7.8406"
+  expect bootstrap.standard_error.to_fixed(4) == "15.8908"
+  expect jackknife.standard_error.to_fixed(4) == "17.3178"
+  expect ends(bootstrap.percentile_interval()) == "-22.8693 to 39.6726"
+  expect ends(bootstrap.bias_corrected_interval()) == "-23.2934 to 39.4653"
+  expect ends(bootstrap.bca_interval(jackknife)) == "-22.8587 to 39.7008"
+}
+
+fn gap(records: [F64]) -> F64 { difference(records, 10.0) }
+
+test "BCa needs the bootstrap's strata, whatever they're called" {
+  plain = resample.singly([1.0, 2.0, 6.0, 10.0, 14.0, 15.0, 21.0])
+  design = plain.within_strata(record => if record < 10.0 { "A" } else { "B" })
+  var rng = random.new(2027)
+  bootstrap = design.bootstrap(gap, edit rng)
+  expect ends(bootstrap.bca_interval(design.jackknife(gap))) == "7.6667 to 16.5833"
+
+  renamed = plain.within_strata(record => if record < 10.0 { 9 } else { 4 })
+  expect ends(bootstrap.bca_interval(renamed.jackknife(gap))) == "7.6667 to 16.5833"
+
+  other = each(plain, plain.within_strata(record => record <= 10.0))
+  expect bootstrap.bca_interval(other.jackknife(gap)) fails :mismatched_jackknife
+}
+
+// A bootstrap's results and the generator's next number, as bits.
+fn bootstrap_bits(design: Design<Int>, seed: u64) -> (Bootstrap, List<u64>) {
+  var rng = random.new(seed)
+  bootstrap = design.bootstrap(fingerprint, edit rng, replicates: 99)
+  values = bootstrap.replicates
+    + [bootstrap.estimate, bootstrap.standard_error, bootstrap.bias, rng.float()]
+  (bootstrap, values.map(value => value.bits()))
+}
+
+fn bca_outcome(bootstrap: Bootstrap, design: Design<Int>) -> Text {
+  "{bootstrap.bca_interval(design.jackknife(fingerprint), 0.5)}" catch problem { "{problem}" }
+}
+
+test "one stratum gives exactly what no strata give" (start: Study, seed: u64) {
+  study = start.padded()
+  plain = study.plain(study.records())
+  in_one = plain.within_strata(_ => "everyone")
+  expect in_one.jackknife(fingerprint) == plain.jackknife(fingerprint)
+
+  (plain_bootstrap, plain_bits) = bootstrap_bits(plain, seed)
+  (bootstrap, bits) = bootstrap_bits(in_one, seed)
+  expect bits == plain_bits
+  expect bca_outcome(bootstrap, plain) == bca_outcome(plain_bootstrap, plain)
+  expect bca_outcome(plain_bootstrap, in_one) == bca_outcome(plain_bootstrap, plain)
+}
+
+test "a fixed mix of fast and slow requests adds nothing to the standard error" {
+  latencies = numbered(200).map(at => F64(at % 2) + if at < 180 { 10.0 } else { 500.0 })
+  design = resample.singly(latencies).within_strata(latency => latency > 100.0)
+
+  // Each request is half a millisecond from the mean of its kind.
+  var rng = random.new(1)
+  bootstrap = design.bootstrap(mean, edit rng, replicates: 2000)
+  expect bootstrap.standard_error.is_near(0.5 / (200.0).sqrt(), 0.002)
+}
