@@ -36,6 +36,8 @@ fn main() {
   time_bootstrap("a million numbers singly", resample.singly(million), mean)
   time_bootstrap("a million numbers in 1,000 clusters", in_clusters, mean)
   time_bootstrap("a million numbers in blocks of 100", resample.in_blocks(million, 100), mean)
+  in_strata = resample.singly(million).within_strata(value => value.bits() % 50_000)
+  time_bootstrap("a million numbers in 50,000 strata", in_strata, mean)
 
   time_jackknife("a million numbers in 1,000 clusters", in_clusters, mean)
   time_jackknife("100,000 numbers singly", resample.singly(million[..100_000]), mean)
@@ -44,9 +46,13 @@ fn main() {
     resample.in_blocks(million[..100_000], 100),
     mean,
   )
+  in_two = resample.singly(million[..100_000]).within_strata(value => value < 0.0)
+  time_jackknife("100,000 numbers in two strata", in_two, mean)
 
   visits =
     million[..10_000].map(minutes => Visit { note: "seen at the clinic for {minutes}", minutes })
   time_bootstrap("10,000 records with text singly", resample.singly(visits), mean_minutes)
   time_jackknife("10,000 records with text singly", resample.singly(visits), mean_minutes)
+  short_and_long = resample.singly(visits).within_strata(visit => visit.minutes < 0.0)
+  time_jackknife("10,000 records with text in two strata", short_and_long, mean_minutes)
 }
