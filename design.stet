@@ -139,10 +139,10 @@ fn Design.leave_out_next(self, unit: Int, edit rest: List<T>) {
     identical(rest, @deleted_by_hand(unit))
   }
 
-  if @strata is none {
-    @units.leave_out_next(@records, unit, edit rest)
+  if @strata is some(strata) {
+    strata.leave_out_next(@records, unit, edit rest)
   } else {
-    rest = @without(unit)
+    @units.leave_out_next(@records, unit, edit rest)
   }
 }
 

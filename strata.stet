@@ -99,3 +99,19 @@ fn Strata.without(self, records: [T], unit: Int) -> List<T> {
   rest.extend(records[next..])
   rest
 }
+
+// Turns `without(unit - 1)` into `without(unit)`. When a block moves on within its stratum, one
+// record comes back and one goes, and only those between them have to move.
+fn Strata.leave_out_next(self, records: [T], unit: Int, edit rest: List<T>) {
+  from self, records
+
+  (number, start) = @locate(unit)
+  stratum = @list[number]
+  if stratum.units.run_length() is some(length) and 1 <= start <= stratum.positions.size - length {
+    (comes, goes) = (stratum.positions[start - 1], stratum.positions[start + length - 1])
+    rest[comes..goes - length + 1].rotate_right(1)
+    rest[comes] = records[comes]
+  } else {
+    rest = @without(records, unit)
+  }
+}

@@ -31,6 +31,15 @@ fn Units.count(self) -> Int {
   }
 }
 
+// How many records a unit has, if each starts one record after the one before.
+fn Units.run_length(self) -> Int? {
+  match self {
+    :single(_) => 1
+    :clustered(_, _) => none
+    :overlapping(shape) => shape.length
+  }
+}
+
 // Says whether a unit holds the record at a position.
 fn Units.holds(self, unit: Int, position: Int, record_count: Int) -> Bool {
   match self {

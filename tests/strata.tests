@@ -132,5 +132,13 @@ data Request { run: Str, route: Str }
 test "records and their strata's keys may borrow their text" {
   requests = "a/x b/y a/z b/w".words().map(word => Request { run: word[..1], route: word[2..] })
   design = resample.singly(requests).within_strata(request => request.run)
+
+  var routes = List<Text>()
+  _ = design.jackknife(sample => {
+    routes.push(sample.map(request => request.route).join(""))
+    1.0
+  })
+
+  expect routes == ["xyzw", "yzw", "xyw", "xzw", "xyz"]
   expect design.without(1).map(request => request.route) == ["x", "y", "w"]
 }
