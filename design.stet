@@ -10,7 +10,8 @@ pub type Design<T: Copy> {
   // There are never fewer than two, so that one stratum gives exactly what none give.
   strata: Strata<T>? = none,
 }
-  claim @units.fit(@records)
+  claim @unit_count() >= 2 and @units.fit(@records)
+  claim if @strata is some(strata) { strata.divide(@records) }
 
 // What a result keeps of its design, so that BCa can tell whether two results have the same strata
 // and units.
@@ -93,11 +94,13 @@ pub fn in_blocks<T: Copy>(series: [T], length: Int, kind: BlockKind = :circular)
 
 fn by_keys<T: Copy, K: Key + Copy>(records: [T], keys: [K], block_length: Int?) -> Design<T>
     fails Problem {
-  require records.size == keys.size
+  require records.size == keys.size, (block_length else 1) >= 1
   claim succeeds == any key in keys { key != keys[0] }
   claim if succeeds {
     identical(result.records, records) and result.groups_by(keys)
   }
+
+  claim if succeeds { result.units is :clustered(_, kept) and kept == block_length }
 
   clusters = Clusters.of(records, keys)
   if clusters.members.size < 2 { fail :too_few_units(clusters.members.size) }

@@ -35,6 +35,10 @@ pub fn Design.jackknife<T: Copy, E>(self, statistic: fn([T]) -> F64 fails E) -> 
     every unit, replicate in result.replicates { identical(replicate, statistic(@without(unit))) }
   }
 
+  claim if succeeds and @strata is some(strata) and result.acceleration is not none {
+    strata.vary_within(result.replicates)
+  }
+
   // If the statistic has no failure of its own, these are the only causes of a refusal.
   claim if E is nothing {
     succeeds
@@ -85,10 +89,18 @@ fn Summary.of(replicates: [F64], estimate: F64, units: F64) -> Summary {
 // stratum's units for another's. For one stratum these would be the formulas above, but for
 // rounding.
 fn Summary.within<T: Copy>(strata: Strata<T>, replicates: [F64], estimate: F64) -> Summary {
+  require replicates.size == strata.start(strata.list.size)
+  claim result.acceleration is none or (vary(replicates) and strata.vary_within(replicates))
+
   groups = List.filled_by(
     strata.list.size,
     number => replicates[strata.start(number)..strata.ends[number]],
   )
+  prove every number, end in strata.ends {
+    0 <= strata.first_unit(number) <= end <= replicates.size
+      and identical(groups[number], replicates[strata.first_unit(number)..end])
+  }
+
   (central, exponent) = moments.of_groups(groups)
 
   var inflation = math.ExactSum.new(), variance = math.ExactSum.new()
@@ -101,7 +113,9 @@ fn Summary.within<T: Copy>(strata: Strata<T>, replicates: [F64], estimate: F64) 
     cubes.add_product((k - 1.0).powi(3) / k.powi(2), central[number].cube)
   }
 
-  is_flat = groups.all(group => ties.are_all_tied(group))
+  // The first test implies the second, and is only here because that isn't proved of floats.
+  is_flat = ties.are_all_tied(replicates) or groups.all(group => ties.are_all_tied(group))
+  prove is_flat or any number in 0..groups.size { vary(groups[number]) }
   Summary {
     standard_error: variance.value().sqrt().ldexp(exponent),
     bias: moments.mean_excess(replicates, estimate) * inflation.value(),

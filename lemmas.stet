@@ -58,7 +58,26 @@ proof fn once_in_its_cluster(records: [Int], labels: [Int], label: Int, record: 
 internal proof fn layout_decides_units(a: Design<Int>, b: Design<Int>) {
   require a.records == b.records
   claim if a.layout() == b.layout() {
-    every unit in 0..a.unit_count() { a.deleted_by_hand(unit) == b.deleted_by_hand(unit) }
+    a.unit_count() == b.unit_count()
+      and every unit in 0..a.unit_count() { a.deleted_by_hand(unit) == b.deleted_by_hand(unit) }
+  }
+
+  if a.layout() == b.layout() and a.strata is some(first) and b.strata is some(second) {
+    prove first.list.size == second.list.size and first.labels == second.labels
+    prove every number in 0..first.list.size {
+      first.list[number].units.division(first.list[number].records.size)
+        == second.list[number].units.division(second.list[number].records.size)
+    }
+
+    same_ends(first, second, first.list.size)
+    prove first.ends == second.ends
+    prove every unit in 0..a.unit_count() {
+      first.deleted_by_hand(a.records, unit) == second.deleted_by_hand(a.records, unit)
+    } by {
+      number = first.owner(unit)
+      prove 0 <= number < first.list.size and number == second.owner(unit)
+      same_kept(first.list[number], second.list[number], a.records, unit - first.first_unit(number))
+    }
   }
 }
 

@@ -24,7 +24,8 @@ import ./normal
 import ./quantiles { Ascending }
 import ./ties
 
-part design, units, strata, bootstrap, jackknife, intervals, terms, interval_terms, lemmas
+part design, units, strata, bootstrap, jackknife, intervals
+part terms, strata_terms, interval_terms, lemmas, strata_lemmas
 
 // Why the data can't give an answer. Two values of a statistic count as equal, or tie, if they
 // differ by at most 1e-12 times the larger of their absolute values.

@@ -10,9 +10,17 @@ type Strata<T: Copy> {
   // Units are numbered stratum by stratum. Each stratum's numbers stop just short of its end.
   ends: List<Int>,
 }
+  claim @list.size >= 2 and @ends.size == @list.size
+  claim every label in @labels { 0 <= label < @list.size }
+  claim every number, stratum in @list { stratum.positions == positions_of(@labels, number) }
+  claim every number, end in @ends {
+    end >= 2
+      and end == (if number == 0 { 0 } else { @ends[number - 1] }) + @list[number].units.count()
+  }
 
 // `positions` says where the stratum's records are in the design's list.
 type Stratum<T: Copy> { positions: List<Int>, records: List<T>, units: Units<T> }
+  claim @units.fit(@records) and @positions.size == @records.size and is_ascending(@positions)
 
 // For a study that fixed its groups' sizes in advance, such as a trial's arms. Records with equal
 // keys make one stratum, and needn't be next to each other. Each stratum is divided into this
@@ -20,13 +28,63 @@ type Stratum<T: Copy> { positions: List<Int>, records: List<T>, units: Units<T> 
 // replace any that the design had, so use a tuple as the key to combine two.
 pub fn Design.within_strata<T: Copy, K: Key + Copy>(take self, key: fn(T) -> K) -> Design<T>
     fails Problem {
+  spec keys = (old @records).map(key)
+  claim if succeeds {
+    identical(result.records, old @records) and result.has_strata(keys)
+  }
+
+  claim if succeeds { result.divides_strata_like(old self) }
+  claim if every each_key in keys { each_key == keys[0] } {
+    succeeds and result.is_unstratified(old self)
+  } else {
+    succeeds
+      == (not (old self).splits_a_cluster(keys)
+        and every at in 0..keys.size { (old self).has_enough(keys, at) })
+  }
+
   groups = Clusters.of(List.filled_by(@records.size, position => position), @records.map(key))
+  prove every number, positions in groups.members {
+    positions == positions_of(groups.labels, number) and positions.size > 0
+  }
+
+  prove every at in 0..keys.size {
+    (old self).has_enough(keys, at) == @are_enough(groups.members[groups.labels[at]])
+  } by {
+    filter_same(
+      range_list(0, keys.size),
+      other => keys[other] == keys[at],
+      other => groups.labels[other] == groups.labels[at],
+    )
+  }
+
+  prove (groups.members.size == 1) == every each_key in keys { each_key == keys[0] } by {
+    prove if groups.members.size >= 2 {
+      groups.labels[groups.members[0][0]] == 0 and groups.labels[groups.members[1][0]] == 1
+    }
+  }
+
   if groups.members.size == 1 { return Design { ..self, strata: none } }
   if @units is :clustered(clusters, none) { check_nesting(clusters.labels, groups.labels) }
 
   var list = List<Stratum<T>>(), ends = List<Int>(), end = 0
-  for positions in groups.members {
+  for number, positions in groups.members {
+    invariant list.size == number and ends.size == number
+    invariant end == (if number == 0 { 0 } else { ends[number - 1] }) and end >= 0
+    invariant every done, last in ends {
+      last >= 2 and last == (if done == 0 { 0 } else { ends[done - 1] }) + list[done].units.count()
+    }
+
+    invariant every done, stratum in list {
+      stratum.positions == positions_of(groups.labels, done)
+        and identical(stratum.records, stratum.positions.map(at => @records[at]))
+        and @would_divide(stratum.positions, stratum.units)
+        and @are_enough(stratum.positions)
+    }
+
+    prove positions == positions_of(groups.labels, number)
+    proof positions_ascend(groups.labels, number)
     Design { records, units, .. } = @alone(positions) catch _ {
+      prove not (old self).has_enough(keys, positions[0])
       fail :stratum_too_small(positions[0])
     }
 
@@ -41,9 +99,19 @@ pub fn Design.within_strata<T: Copy, K: Key + Copy>(take self, key: fn(T) -> K) 
 // A cluster in two strata couldn't be drawn whole without changing what one of them gets.
 fn check_nesting(cluster_of: [Int], stratum_of: [Int]) fails Problem {
   require cluster_of.size == stratum_of.size
+  claim fails == any a in 0..cluster_of.size {
+    any b in 0..cluster_of.size {
+      cluster_of[a] == cluster_of[b] and stratum_of[a] != stratum_of[b]
+    }
+  }
 
   var first_strata = Map<Int, Int>()
   for position, cluster in cluster_of {
+    invariant every at in 0..position { first_strata.get(cluster_of[at]) == stratum_of[at] }
+    invariant every seen, _ in first_strata {
+      any at in 0..position { cluster_of[at] == seen }
+    }
+
     stratum = stratum_of[position]
     if first_strata.get_or_insert(cluster, stratum) != stratum {
       fail :cluster_in_two_strata(position)
@@ -54,6 +122,11 @@ fn check_nesting(cluster_of: [Int], stratum_of: [Int]) fails Problem {
 // Returns the design that the records at these positions would have if they were the only ones. It
 // can only fail because they're too few.
 fn Design.alone(self, positions: [Int]) -> Design<T> fails Problem {
+  require positions.all(position => 0 <= position < @records.size)
+  claim succeeds == @are_enough(positions)
+  claim if succeeds { identical(result.records, positions.map(at => @records[at])) }
+  claim if succeeds { @would_divide(positions, result.units) }
+
   records = positions.map(position => @records[position])
   match @units {
     :single(_) => singly(records)
@@ -72,30 +145,68 @@ fn Strata.start(self, number: Int) -> Int {
 
 // Returns the number of a unit's stratum, and the number that the unit has within it.
 fn Strata.locate(self, unit: Int) -> (Int, Int) {
+  require 0 <= unit < @start(@list.size)
+  claim never panics
+  claim result.0 == @owner(unit) and result.1 == unit - @first_unit(result.0)
+  claim 0 <= result.0 < @list.size and unit < @ends[result.0]
+
   number = @ends.find_where(end => unit < end) else panic("every unit is in a stratum")
   (number, unit - @start(number))
 }
 
 fn Strata.draw(self, edit rng: random.Rng) -> List<T> {
+  claim @is_resample(result, @list.size) and @is_drawn_by(result, old rng, @list.size)
+  claim identical(rng, @after_strata(old rng, @list.size))
+
   var sample = List<T>()
   sample.reserve(@labels.size)
-  for stratum in @list { sample.append(stratum.units.draw(stratum.records, edit rng)) }
+  for done, stratum in @list {
+    invariant @is_resample(sample, done) and @is_drawn_by(sample, old rng, done)
+    invariant identical(rng, @after_strata(old rng, done))
+
+    spec before = sample
+    part = stratum.units.draw(stratum.records, edit rng)
+    spec drawn = part
+    sample.append(part)
+    prove identical(sample[..before.size], before) and identical(sample[before.size..], drawn)
+  }
+
   sample
 }
 
 // The records of all the strata keep their original order, since a statistic may depend on it.
 fn Strata.without(self, records: [T], unit: Int) -> List<T> {
+  require records.size == @labels.size, 0 <= unit < @start(@list.size)
+  claim never panics
+  claim identical(result, @deleted_by_hand(records, unit))
+
   (number, own_unit) = @locate(unit)
   stratum = @list[number]
 
   var rest = List<T>(), next = 0
   rest.reserve(records.size)
   for at, position in stratum.positions {
+    invariant 0 <= rest.size <= next <= records.size
+      and identical(rest, stratum.kept(records, own_unit, 0, next))
+    invariant every other, place in stratum.positions {
+      if other >= at {
+        next <= place
+      } else {
+        place < next or not stratum.units.is_in_unit(other, stratum.positions.size, own_unit)
+      }
+    }
+
     if not stratum.units.holds(own_unit, at, stratum.records.size) { continue }
+    proof kept_all(stratum, records, own_unit, next, position)
+    proof kept_none(stratum, records, own_unit, position)
+    proof kept_join(stratum, records, own_unit, 0, next, position)
+    proof kept_join(stratum, records, own_unit, 0, position, position + 1)
     rest.extend(records[next..position])
     next = position + 1
   }
 
+  proof kept_all(stratum, records, own_unit, next, records.size)
+  proof kept_join(stratum, records, own_unit, 0, next, records.size)
   rest.extend(records[next..])
   rest
 }
@@ -104,10 +215,16 @@ fn Strata.without(self, records: [T], unit: Int) -> List<T> {
 // record comes back and one goes, and only those between them have to move.
 fn Strata.leave_out_next(self, records: [T], unit: Int, edit rest: List<T>) {
   from self, records
+  require records.size == @labels.size
+  claim if identical(old rest, @deleted_by_hand(records, unit - 1)) {
+    identical(rest, @deleted_by_hand(records, unit))
+  }
 
   (number, start) = @locate(unit)
   stratum = @list[number]
   if stratum.units.run_length() is some(length) and 1 <= start <= stratum.positions.size - length {
+    prove @owner(unit - 1) == number
+    proof block_moves_on(stratum, records, start, length)
     (comes, goes) = (stratum.positions[start - 1], stratum.positions[start + length - 1])
     rest[comes..goes - length + 1].rotate_right(1)
     rest[comes] = records[comes]

@@ -4,24 +4,18 @@ part of resample
 
 // Each record is a unit of its own.
 pub spec fn Design.is_single(self) -> Bool {
-  @units is :single(_) and @unit_count() == @records.size
+  @strata is none and @units is :single(_) and @unit_count() == @records.size
 }
 
 // The units are the groups of records whose keys are equal.
 pub spec fn Design.groups_by<T: Copy, K: Exact + Equal>(self, keys: [K]) -> Bool {
-  @units is :clustered(clusters, _)
-    and @unit_count() == clusters.members.size
-    and clusters.labels.size == keys.size
-    and every a in 0..keys.size {
-      every b in 0..keys.size {
-        (clusters.labels[a] == clusters.labels[b]) == (keys[a] == keys[b])
-      }
-    }
+  @strata is none and @units.group_by(keys) and @unit_count() == @units.count()
 }
 
 // The units are the blocks of this length that start at the first `count` positions.
 pub spec fn Design.has_blocks(self, length: Int, count: Int) -> Bool {
-  @units is :overlapping(shape)
+  @strata is none
+    and @units is :overlapping(shape)
     and shape.length == length
     and shape.count == count
     and @unit_count() == count
@@ -29,19 +23,33 @@ pub spec fn Design.has_blocks(self, length: Int, count: Int) -> Bool {
 
 // The records that are left, in their order, once those in a unit have been deleted.
 pub spec fn Design.deleted_by_hand(self, unit: Int) -> [T] {
-  @units.deleted_by_hand(@records, unit)
+  match @strata {
+    none => @units.deleted_by_hand(@records, unit)
+    some(strata) => strata.deleted_by_hand(@records, unit)
+  }
 }
 
-pub spec fn Design.is_resample(self, sample: [T]) -> Bool { @units.is_resample(@records, sample) }
+pub spec fn Design.is_resample(self, sample: [T]) -> Bool {
+  match @strata {
+    none => @units.is_resample(@records, sample)
+    some(strata) => strata.is_resample(sample, strata.list.size)
+  }
+}
 
 // The sample is made of the units that a generator picks next.
 pub spec fn Design.is_drawn_by(self, sample: [T], rng: random.Rng) -> Bool {
-  @units.is_made_of(@records, sample, @units.next_picks(@records.size, rng))
+  match @strata {
+    none => @units.is_made_of(@records, sample, @units.next_picks(@records.size, rng))
+    some(strata) => strata.is_drawn_by(sample, rng, strata.list.size)
+  }
 }
 
 // The generator once it has drawn one resample, and done nothing else.
 pub spec fn Design.after_draw(self, rng: random.Rng) -> random.Rng {
-  @units.after_picks(rng, @units.pick_count(@records.size))
+  match @strata {
+    none => @units.after_picks(rng, @units.pick_count(@records.size))
+    some(strata) => strata.after_strata(rng, strata.list.size)
+  }
 }
 
 // The generator once it has drawn this many resamples, and done nothing else.
@@ -68,10 +76,20 @@ fn Design.next_resample(self, rng: random.Rng) -> List<T> {
 spec fn Units.fit(self, records: [T]) -> Bool {
   @count() >= 2 and match self {
     :single(count) => count == records.size
-    :clustered(grouping, _) => grouping.divides(records)
+    :clustered(grouping, length) => grouping.divides(records) and (length else 1) >= 1
     :overlapping(shape) =>
       1 <= shape.length and 2 * shape.length <= records.size and shape.count <= records.size
   }
+}
+
+spec fn Units.group_by<T: Copy, K: Exact + Equal>(self, keys: [K]) -> Bool {
+  self is :clustered(clusters, _)
+    and clusters.labels.size == keys.size
+    and every a in 0..keys.size {
+      every b in 0..keys.size {
+        (clusters.labels[a] == clusters.labels[b]) == (keys[a] == keys[b])
+      }
+    }
 }
 
 spec fn Units.deleted_by_hand(self, records: [T], unit: Int) -> [T] {
@@ -128,6 +146,6 @@ spec fn Units.after_picks(self, rng: random.Rng, count: Int) -> random.Rng {
 // The unit that a generator picks next, and the generator afterward. A spec can't edit one.
 fn Units.pick(self, rng: random.Rng) -> (Int, random.Rng) {
   var later = copy rng
-  unit = later.below(@count())
+  unit = later.below(max(@count(), 1))  // Units that fit are never fewer, but a spec mustn't panic.
   (unit, later)
 }

@@ -5,7 +5,7 @@ import resample
 
 const stratum_count = 100_000
 
-fn mean(records: [Int]) -> F64 { F64(records.sum()) / F64(records.size) }
+fn mean(records: [Int]) -> F64 { records.sum(record => F64(record)) / F64(records.size) }
 
 fn main() {
   start = Clock.monotonic()

@@ -1,0 +1,158 @@
+// The terms in which the claims about strata are written. None of this is run.
+
+part of resample
+
+// The strata are the groups of records whose keys are equal.
+pub spec fn Design.has_strata<T: Copy, K: Exact + Equal>(self, keys: [K]) -> Bool {
+  keys.size == @records.size and every a in 0..keys.size {
+    every b in 0..keys.size { @share_a_stratum(a, b) == (keys[a] == keys[b]) }
+  }
+}
+
+pub spec fn Design.share_a_stratum(self, a: Int, b: Int) -> Bool {
+  if @strata is some(strata) { strata.labels.get(a) == strata.labels.get(b) } else { true }
+}
+
+// The same records in the same units, with no strata.
+pub spec fn Design.is_unstratified(self, other: Design<T>) -> Bool {
+  @strata is none and identical(@records, other.records) and identical(@units, other.units)
+}
+
+// Each stratum has the units that its records would have alone, in a design of the other's kind.
+pub spec fn Design.divides_strata_like(self, other: Design<T>) -> Bool {
+  if @strata is some(strata) {
+    every stratum in strata.list { other.would_divide(stratum.positions, stratum.units) }
+  } else {
+    identical(@units, other.units)
+  }
+}
+
+// These are the units that the records at some positions would have if they were the only ones.
+spec fn Design.would_divide(self, positions: [Int], units: Units<T>) -> Bool {
+  size = positions.size
+  match @units {
+    :single(_) => units is :single(_)
+    :clustered(whole, none) => units.group_by(positions.map(at => whole.labels[at]))
+    :clustered(_, some(length)) => units.group_by(range_list(0, size).map(at => at / length))
+    :overlapping(whole) => units is :overlapping(shape)
+      and shape.length == whole.length
+      and shape.count == if whole.count == @records.size { size } else { size - whole.length + 1 }
+  }
+}
+
+// Some cluster has two records whose keys differ.
+pub spec fn Design.splits_a_cluster<T: Copy, K: Exact + Equal>(self, keys: [K]) -> Bool {
+  @units is :clustered(grouping, none) and any a in 0..keys.size {
+    any b in 0..keys.size {
+      grouping.labels[a] == grouping.labels[b] and keys[a] != keys[b]
+    }
+  }
+}
+
+// The records that have the same key as the one at a position make two units, or two whole blocks.
+pub spec fn Design.has_enough<T: Copy, K: Exact + Equal>(self, keys: [K], position: Int) -> Bool {
+  @are_enough(range_list(0, keys.size).filter(at => keys[at] == keys[position]))
+}
+
+spec fn Design.are_enough(self, positions: [Int]) -> Bool {
+  match @units {
+    :single(_) => positions.size >= 2
+    :clustered(whole, none) => any at in positions {
+      whole.labels[at] != whole.labels[positions[0]]
+    }
+    :clustered(_, some(length)) => positions.size >= 2 * length
+    :overlapping(shape) => positions.size >= 2 * shape.length
+  }
+}
+
+// Each stratum holds all of its records, in their order, and no others.
+spec fn Strata.divide(self, records: [T]) -> Bool {
+  @labels.size == records.size and every stratum in @list {
+    identical(stratum.records, stratum.positions.map(at => records[at]))
+  }
+}
+
+spec fn positions_of(labels: [Int], label: Int) -> [Int] {
+  range_list(0, labels.size).filter(at => labels[at] == label)
+}
+
+spec fn is_ascending(positions: [Int]) -> Bool {
+  every a in 0..positions.size {
+    every b in 0..positions.size {
+      if a < b { positions[a] < positions[b] }
+    }
+  }
+}
+
+// The sample is a resample of each of the first `count` strata, one after another.
+spec fn Strata.is_resample(self, sample: [T], count: Int) -> Bool {
+  decreases count
+
+  if not (1 <= count <= @list.size) { return sample.size == 0 }
+
+  last = @list[count - 1]
+  any cut in 0..=sample.size {
+    @is_resample(sample[..cut], count - 1) and last.units.is_resample(last.records, sample[cut..])
+  }
+}
+
+// The same, where each stratum's units are the generator's next picks for that stratum alone.
+spec fn Strata.is_drawn_by(self, sample: [T], rng: random.Rng, count: Int) -> Bool {
+  decreases count
+
+  if not (1 <= count <= @list.size) { return sample.size == 0 }
+
+  last = @list[count - 1]
+  picks = last.units.next_picks(last.records.size, @after_strata(rng, count - 1))
+  any cut in 0..=sample.size {
+    @is_drawn_by(sample[..cut], rng, count - 1)
+      and last.units.is_made_of(last.records, sample[cut..], picks)
+  }
+}
+
+// The generator once it has drawn from the first `count` strata, and done nothing else.
+spec fn Strata.after_strata(self, rng: random.Rng, count: Int) -> random.Rng {
+  if not (1 <= count <= @list.size) { return rng }
+
+  last = @list[count - 1]
+  last.units.after_picks(@after_strata(rng, count - 1), last.units.pick_count(last.records.size))
+}
+
+spec fn Strata.first_unit(self, number: Int) -> Int {
+  if number == 0 { 0 } else { @ends[number - 1] }
+}
+
+// The stratum whose units' numbers take in this one.
+spec fn Strata.owner(self, unit: Int) -> Int { @ends.find_where(end => unit < end) else 0 }
+
+// Some stratum's replicates don't count as equal among themselves.
+spec fn Strata.vary_within(self, replicates: [F64]) -> Bool {
+  any number, end in @ends {
+    0 <= @first_unit(number) <= end <= replicates.size
+      and vary(replicates[@first_unit(number)..end])
+  }
+}
+
+spec fn Strata.deleted_by_hand(self, records: [T], unit: Int) -> [T] {
+  number = @owner(unit)
+  @list[number].kept(records, unit - @first_unit(number), 0, records.size)
+}
+
+// The design's records from one position up to another, less those in one of the stratum's units.
+spec fn Stratum.kept(self, records: [T], unit: Int, from: Int, to: Int) -> [T] {
+  range_list(from, to).filter(at => not @is_in_unit(at, unit)).map(at => records[at])
+}
+
+spec fn Stratum.is_in_unit(self, position: Int, unit: Int) -> Bool {
+  any at in 0..@positions.size {
+    @positions[at] == position and @units.is_in_unit(at, @positions.size, unit)
+  }
+}
+
+spec fn Units.is_in_unit(self, position: Int, record_count: Int, unit: Int) -> Bool {
+  match self {
+    :single(_) => position == unit
+    :clustered(grouping, _) => grouping.labels.get(position) == unit
+    :overlapping(shape) => blocks.is_in_block(position, record_count, shape.length, unit)
+  }
+}
