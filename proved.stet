@@ -17,6 +17,51 @@ pub fn draw_patients(hospitals: [Int], a: Int, b: Int, edit rng: random.Rng) -> 
   sample
 }
 
+// An arm never gains or loses a patient, and so never goes missing. A patient is a position in
+// `arms`.
+pub fn draw_arms(arms: [Int], patient: Int, edit rng: random.Rng) -> List<Int> {
+  require 0 <= patient < arms.size
+  claim if succeeds {
+    result.count(drawn => arms.get(drawn) == arms[patient])
+      == arms.count(arm => arm == arms[patient])
+  }
+
+  patients = List.filled_by(arms.size, position => position)
+  design = resample.singly(patients).within_strata(position => arms[position])
+  sample = design.draw(edit rng)
+  proof resample.stratum_keeps_its_size(design, arms, sample, patient)
+  sample
+}
+
+// A hospital is in one arm, and arms don't keep it from being drawn whole.
+pub fn draw_hospitals_in_arms(
+  hospitals: [Int],
+  arms: [Int],
+  a: Int,
+  b: Int,
+  edit rng: random.Rng,
+) -> List<Int> {
+  require arms.size == hospitals.size,
+    0 <= a < hospitals.size,
+    0 <= b < hospitals.size,
+    hospitals[a] == hospitals[b]
+  claim if succeeds {
+    arms[a] == arms[b] and result.count_of(a) == result.count_of(b)
+  }
+
+  patients = List.filled_by(hospitals.size, position => position)
+  plain = resample.by_cluster(patients, patient => hospitals[patient])
+  spec before = plain
+  design = plain.within_strata(patient => arms[patient])
+  sample = design.draw(edit rng)
+  spec keys = before.records.map(patient => arms[patient])
+  prove keys == arms
+  proof resample.cluster_has_one_key(before, hospitals, keys, a, b)
+  prove arms[a] == arms[b]
+  proof resample.drawn_equally_often_in_strata(design, before, hospitals, sample, a, b)
+  sample
+}
+
 // A drawn reading always comes with its own match.
 pub fn draw_pairs(before: [Int], after: [Text], edit rng: random.Rng) -> List<(Int, Text)> {
   claim if before.size == after.size >= 2 { succeeds and result.size == before.size }
@@ -46,6 +91,27 @@ pub fn mix_designs(
 
   proof resample.layout_decides_units(drawn, deleted)
   drawn.bootstrap(statistic, edit rng).bca_interval(deleted.jackknife(statistic), confidence)
+}
+
+// Nor does BCa use a jackknife that put two records together which the bootstrap kept in different
+// strata, or the other way around.
+pub fn mix_strata(
+  design: Design<Int>,
+  drawn_key: fn(Int) -> Int,
+  deleted_key: fn(Int) -> Int,
+  statistic: fn([Int]) -> F64,
+  edit rng: random.Rng,
+) -> Interval {
+  claim if succeeds {
+    every a in design.records {
+      every b in design.records {
+        (drawn_key(a) == drawn_key(b)) == (deleted_key(a) == deleted_key(b))
+      }
+    }
+  }
+
+  bootstrap = design.within_strata(drawn_key).bootstrap(statistic, edit rng)
+  bootstrap.bca_interval(design.within_strata(deleted_key).jackknife(statistic))
 }
 
 pub type Scheme =
@@ -83,6 +149,8 @@ spec fn really_differ(values: [F64]) -> Bool {
 pub data Study {
   records: List<Int>,
   scheme: Scheme,
+  // Records whose bits in this mask are equal share a stratum.
+  strata_mask: Int?,
   replicates: Int,
   if_not_finite: resample.IfNotFinite,
   method: Method,
@@ -108,17 +176,24 @@ fn outcome_of(study: Study, statistic: fn([Int]) -> F64, edit rng: random.Rng) -
   records = study.records
   interval = {
     match study.scheme {
-      :singly => interval_of(study, resample.singly(records), statistic, edit rng)
+      :singly => interval_of(study, resample.singly(records), record => record, statistic, edit rng)
       :in_pairs(matches) => {
         design = resample.in_pairs(records, matches)
-        interval_of(study, design, pairs => statistic(pairs.map(((a, b)) => a ^ b)), edit rng)
+        interval_of(
+          study,
+          design,
+          pair => pair.0,
+          pairs => statistic(pairs.map(((a, b)) => a ^ b)),
+          edit rng,
+        )
       }
       :by_cluster(mask) => {
         design = resample.by_cluster(records, record => record & mask)
-        interval_of(study, design, statistic, edit rng)
+        interval_of(study, design, record => record, statistic, edit rng)
       }
       :in_blocks(length, kind) => {
-        interval_of(study, resample.in_blocks(records, length, kind), statistic, edit rng)
+        design = resample.in_blocks(records, length, kind)
+        interval_of(study, design, record => record, statistic, edit rng)
       }
     }
   } catch problem {
@@ -130,10 +205,16 @@ fn outcome_of(study: Study, statistic: fn([Int]) -> F64, edit rng: random.Rng) -
 
 fn interval_of<T: Copy>(
   study: Study,
-  design: Design<T>,
+  plain: Design<T>,
+  bits: fn(T) -> Int,
   statistic: fn([T]) -> F64,
   edit rng: random.Rng,
 ) -> Interval {
+  design = match study.strata_mask {
+    none => plain
+    some(mask) => plain.within_strata(record => bits(record) & mask)
+  }
+
   bootstrap = design.bootstrap(statistic, edit rng, study.replicates, study.if_not_finite)
   match study.method {
     :percentile => bootstrap.percentile_interval(study.confidence)

@@ -149,3 +149,196 @@ proof fn same_kept(a: Stratum<Int>, b: Stratum<Int>, records: [Int], unit: Int) 
     at => not b.is_in_unit(at, unit),
   )
 }
+
+// A resample of single records has as many from each stratum as there are, as proved.stet claims.
+// Each record here is its own position.
+internal proof fn stratum_keeps_its_size(
+  design: Design<Int>,
+  keys: [Int],
+  sample: [Int],
+  member: Int,
+) {
+  require design.records == range_list(0, keys.size),
+    design.has_strata(keys),
+    design.is_resample(sample)
+  require design.units is :single(_), design.divides_strata_like(design), 0 <= member < keys.size
+  claim sample.count(drawn => keys.get(drawn) == keys[member])
+    == keys.count(key => key == keys[member])
+
+  if design.strata is some(strata) {
+    label = strata.labels[member]
+    prove every at in 0..keys.size { (keys[at] == keys[member]) == (strata.labels[at] == label) }
+    prove every stratum in strata.list {
+      stratum.records == stratum.positions and stratum.units is :single(_)
+    }
+
+    drawn_from_stratum(strata, sample, strata.list.size, label)
+    count_same(
+      sample,
+      drawn => keys.get(drawn) == keys[member],
+      drawn => strata.labels.get(drawn) == label,
+    )
+    as_many_positions(keys, strata.labels, keys[member], label, keys.size)
+  } else {
+    prove every key in keys { key == keys[member] }
+    prove sample.size == keys.size and every drawn in sample { 0 <= drawn < keys.size }
+  }
+}
+
+proof fn as_many_positions(keys: [Int], labels: [Int], key: Int, label: Int, size: Int) {
+  require 0 <= size <= keys.size, keys.size == labels.size
+  require every at in 0..keys.size { (keys[at] == key) == (labels[at] == label) }
+  claim range_list(0, size).filter(at => labels[at] == label).size
+    == keys[..size].count(other => other == key)
+
+  if size > 0 { as_many_positions(keys, labels, key, label, size - 1) }
+}
+
+proof fn drawn_from_stratum(strata: Strata<Int>, sample: [Int], count: Int, label: Int) {
+  decreases count
+  require 0 <= count <= strata.list.size,
+    0 <= label < strata.list.size,
+    strata.is_resample(sample, count)
+  require every stratum in strata.list {
+    stratum.records == stratum.positions and stratum.units is :single(_)
+  }
+
+  spec expected = if label < count { strata.list[label].positions.size } else { 0 }
+  claim sample.count(drawn => strata.labels.get(drawn) == label) == expected
+
+  if count > 0 {
+    last = strata.list[count - 1]
+    positions_ascend(strata.labels, count - 1)
+    prove every cut in 0..=sample.size {
+      if strata.is_resample(sample[..cut], count - 1)
+          and last.units.is_resample(last.records, sample[cut..]) {
+        sample.count(drawn => strata.labels.get(drawn) == label) == expected
+      }
+    } by {
+      drawn_from_stratum(strata, sample[..cut], count - 1, label)
+      prove sample[cut..].size == last.positions.size
+      prove every drawn in sample[cut..] { strata.labels.get(drawn) == count - 1 }
+      prove sample[cut..].count(drawn => strata.labels.get(drawn) == label)
+        == if label == count - 1 { last.positions.size } else { 0 }
+      prove sample == sample[..cut] + sample[cut..]
+      count_join(sample[..cut], sample[cut..], drawn => strata.labels.get(drawn) == label)
+    }
+  }
+}
+
+internal proof fn cluster_has_one_key(
+  design: Design<Int>,
+  names: [Int],
+  keys: [Int],
+  a: Int,
+  b: Int,
+) {
+  require design.groups_by(names), keys.size == names.size, 0 <= a < keys.size, 0 <= b < keys.size
+  claim if design.units is :clustered(_, none) and names[a] == names[b] and keys[a] != keys[b] {
+    design.splits_a_cluster(keys) and not every key in keys { key == keys[0] }
+  }
+}
+
+// The same as `drawn_equally_often`, for a design that was made by giving strata to a plain one.
+internal proof fn drawn_equally_often_in_strata(
+  design: Design<Int>,
+  plain: Design<Int>,
+  keys: [Int],
+  sample: [Int],
+  a: Int,
+  b: Int,
+) {
+  require plain.records == range_list(0, keys.size),
+    plain.groups_by(keys),
+    plain.units is :clustered(_, none)
+  require design.records == plain.records,
+    design.divides_strata_like(plain),
+    design.is_resample(sample)
+  require 0 <= a < keys.size, 0 <= b < keys.size, keys[a] == keys[b], design.share_a_stratum(a, b)
+  claim sample.count_of(a) == sample.count_of(b)
+
+  if design.strata is some(strata) {
+    prove every number, stratum in strata.list { stratum.units.keep_together(a, b) } by {
+      positions_ascend(strata.labels, number)
+      prove stratum.records == stratum.positions
+      prove stratum.positions.has(a) == stratum.positions.has(b) by {
+        filter_is(range_list(0, strata.labels.size), at => strata.labels[at] == number)
+        prove range_list(0, strata.labels.size)[a] == a
+          and range_list(0, strata.labels.size)[b] == b
+      }
+
+      if stratum.units is :clustered(grouping, _) {
+        prove every cluster, group in grouping.members {
+          group.count_of(a) == group.count_of(b)
+        } by {
+          once_if_labeled(stratum.records, grouping.labels, cluster, a)
+          once_if_labeled(stratum.records, grouping.labels, cluster, b)
+        }
+      }
+    }
+
+    together_in_each_stratum(strata, sample, strata.list.size, a, b)
+  } else {
+    drawn_equally_often(design, keys, sample, a, b)
+  }
+}
+
+spec fn Units.keep_together(self, a: T, b: T) -> Bool {
+  self is :clustered(grouping, _)
+    and every group in grouping.members { group.count_of(a) == group.count_of(b) }
+}
+
+proof fn once_if_labeled(records: [Int], labels: [Int], label: Int, record: Int) {
+  require is_ascending(records), labels.size <= records.size
+  claim clusters.with_label(records, labels, label).count_of(record)
+    == if any at in 0..labels.size { records[at] == record and labels[at] == label } {
+      1
+    } else {
+      0
+    }
+
+  if labels.last() is some(last) {
+    once_if_labeled(records, labels[..labels.size - 1], label, record)
+    clusters.one_more_label(records, labels[..labels.size - 1], last, label)
+  }
+}
+
+proof fn together_in_each_stratum(strata: Strata<Int>, sample: [Int], count: Int, a: Int, b: Int) {
+  decreases count
+  require 0 <= count <= strata.list.size, strata.is_resample(sample, count)
+  require every stratum in strata.list { stratum.units.keep_together(a, b) }
+  claim sample.count_of(a) == sample.count_of(b)
+
+  if count > 0 and strata.list[count - 1].units is :clustered(grouping, _) {
+    last = strata.list[count - 1]
+    prove every cut in 0..=sample.size {
+      if strata.is_resample(sample[..cut], count - 1)
+          and last.units.is_resample(last.records, sample[cut..]) {
+        sample.count_of(a) == sample.count_of(b)
+      }
+    } by {
+      together_in_each_stratum(strata, sample[..cut], count - 1, a, b)
+      prove every picks: List<Int> {
+        if last.units.is_made_of(last.records, sample[cut..], picks) {
+          sample[cut..].count_of(a) == sample[cut..].count_of(b)
+        }
+      } by {
+        together_in_each_pick(grouping, picks, a, b)
+      }
+
+      prove sample == sample[..cut] + sample[cut..]
+    }
+  }
+}
+
+proof fn together_in_each_pick(grouping: Clusters<Int>, picks: [Int], a: Int, b: Int) {
+  require every group in grouping.members { group.count_of(a) == group.count_of(b) }
+  require every pick in picks { 0 <= pick < grouping.members.size }
+
+  spec sample = picks.flat_map(pick => grouping.members[pick])
+  claim sample.count_of(a) == sample.count_of(b)
+
+  if picks.size > 0 {
+    together_in_each_pick(grouping, picks[..picks.size - 1], a, b)
+  }
+}
