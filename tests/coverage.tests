@@ -64,3 +64,41 @@ test "intervals for a correlated series in blocks cover about as often as they s
 test "a correlated series can't be resampled singly" {
   expect coverage((edit rng) => resample.singly(correlated_series(edit rng))).all(is_far_too_low)
 }
+
+// Ten hospitals' outcomes, of which the even ones are in one arm. The arms don't really differ.
+fn small_trial(edit rng: random.Rng) -> Design<(Int, F64)> {
+  hospitals = List.filled_by(10, number => (number % 2, rng.normal()))
+  resample.singly(hospitals).within_strata(((arm, _)) => arm)
+}
+
+fn arm_difference(hospitals: [(Int, F64)]) -> F64 {
+  (first, second) =
+    (hospitals.filter(((arm, _)) => arm == 0), hospitals.filter(((arm, _)) => arm == 1))
+  mean(second.map(((_, outcome)) => outcome)) - mean(first.map(((_, outcome)) => outcome))
+}
+
+test "with five units in each stratum, 95% intervals hold the truth about 89% of the time" {
+  var rng = random.new(1), hits = 0
+  for _ in 0..1000 {
+    bootstrap = small_trial(edit rng).bootstrap(arm_difference, edit rng, replicates: 399)
+    hits += Int(bootstrap.percentile_interval().contains(0.0))
+  }
+
+  // By chance alone, this varies by about 10.
+  expect 860 <= hits <= 920
+}
+
+// In strata of two, leaving a record out takes away half as much weight as the formula supposes.
+test "the jackknife's error is too small for a statistic that pools small strata" {
+  records = List.filled_by(200, at => (at / 2, F64(at % 2)))
+  design = resample.singly(records).within_strata(((stratum, _)) => stratum)
+  pooled = design.jackknife(sample => mean(sample.map(((_, value)) => value)))
+  weighted = design.jackknife(sample => {
+    mean(
+      sample.chunks_by(((stratum, _)) => stratum).map(own => mean(own.map(((_, value)) => value)))
+    )
+  })
+
+  expect weighted.standard_error.is_near(0.05, 1e-12)
+  expect pooled.standard_error.is_near(0.05 * 100.0 / 199.0, 1e-12)
+}

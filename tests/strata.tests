@@ -2,7 +2,7 @@
 import random
 import resample { BlockKind, Design }
 import ./helpers { fingerprint, numbered }
-import ./studies { Study, units_of }
+import ./studies { Arm, Study, Ward, units_of }
 
 test "a resample is a separate draw from each stratum in turn" (start: Study, seed: u64) {
   study = start.padded()
@@ -141,4 +141,15 @@ test "records and their strata's keys may borrow their text" {
 
   expect routes == ["xyzw", "yzw", "xyw", "xzw", "xyz"]
   expect design.without(1).map(request => request.route) == ["x", "y", "w"]
+}
+
+test "a split cluster is reported at the first record that strays" (places: List<(Arm, Ward)>) {
+  records = numbered(places.size)
+  plain = resample.by_cluster(records, at => places[at].1) catch _ { return }
+  strays = records.filter(at => places.first_where(place => place.1 == places[at].1) != places[at])
+  if strays.first() is some(first) {
+    expect plain.within_strata(at => places[at].0) fails :cluster_in_two_strata(at) and at == first
+  } else {
+    _ = plain.within_strata(at => places[at].0) catch :stratum_too_small(_) { return }
+  }
 }
