@@ -46,6 +46,50 @@ Blocks are `:circular` unless you pass another kind: one starts at each record, 
 
 Records near the ends are in fewer `:moving` blocks, and that shows up as `bias`, even for a mean. So use circular blocks if you want `bias`, BC or BCa.
 
+## Resample within strata
+
+If your study fixed its groups' sizes in advance, as with a trial's arms or a load test's runs, add `.within_strata(key)` to any design. Records with equal keys make one stratum, and needn't be adjacent. Your statistic still gets one list of your own records.
+
+```stet
+import random
+import stats/resample
+
+data Patient { hospital: Int, is_treated: Bool, days: F64 }
+
+fn mean_stay(patients: [Patient], is_treated: Bool) -> F64 {
+  arm = patients.filter(patient => patient.is_treated == is_treated)
+  arm.sum(patient => patient.days) / F64(arm.size)
+}
+
+fn days_saved(patients: [Patient]) -> F64 { mean_stay(patients, false) - mean_stay(patients, true) }
+
+fn main() {
+  // These are made up: 400 patients, in 40 hospitals, of which the first 20 gave the treatment.
+  patients = List.filled_by(400, i => {
+    Patient { hospital: i % 40, is_treated: i % 40 < 20, days: F64(i % 40 / 4 + i % 3) }
+  })
+
+  // Every resample has 20 hospitals from each arm.
+  design = resample.by_cluster(patients, patient => patient.hospital)
+    .within_strata(patient => patient.is_treated)
+  var rng = random.new(2027)
+  bootstrap = design.bootstrap(days_saved, edit rng)
+  interval = bootstrap.bca_interval(design.jackknife(days_saved), 0.95)
+
+  Console.print("days saved {bootstrap.estimate.to_fixed(1)}")  // 5.0
+  Console.print("from {interval.low.to_fixed(1)} to {interval.high.to_fixed(1)}")  // 4.1 to 5.9
+}
+```
+
+Each stratum is divided into units as if its records were the only ones. So a block is consecutive within its stratum, and a circular one wraps to that stratum's first record. Strata are numbered as their keys first appear, and units stratum by stratum. A resample is one of the first stratum, then one of the second, and so on. The jackknife leaves out one unit at a time, and keeps all the other records in their original order.
+
+One stratum is the same as none. A second `within_strata` replaces the first, so to combine two keys, use a tuple.
+
+There are two limits:
+
+- Few units in a stratum make the bootstrap's intervals too narrow. With five hospitals in each arm, 95% intervals held the truth in 89% of simulated trials.
+- The jackknife assumes that your statistic gives each stratum a fixed weight, as a difference of means does. If it pools small strata, as a mean of all the records does, the jackknife's standard error is too small.
+
 ## Get results
 
 | Call | Evaluates the statistic | Gives |
@@ -63,7 +107,7 @@ Coverage is approximate. Intervals tend to be too narrow if there are few units,
 
 ## Values that count as equal
 
-Two values of a statistic count as equal if they differ by at most 1e-12 times the larger of their two absolute values. In BC and BCa, a replicate that counts as equal to the estimate is a tie. Replicates that all count as equal give no interval, and a jackknife's give no acceleration. Nothing is rounded, and you can't change the limit.
+Two values of a statistic count as equal if they differ by at most 1e-12 times the larger of their two absolute values. In BC and BCa, a replicate that counts as equal to the estimate is a tie. Replicates that all count as equal give no interval, and a jackknife's give no acceleration. With strata, there's no acceleration if each stratum's count as equal among themselves. Nothing is rounded, and you can't change the limit.
 
 No rule can always tell rounding from real variation:
 
@@ -77,18 +121,20 @@ A call fails with a `resample.Problem`, which prints as a sentence. A statistic'
 | Problem | Cause |
 |-|-|
 | `too_few_units`, `unmatched_pairs`, `block_length_out_of_range` | Fewer than two units, lists of different sizes, or a block that's empty or more than half of the series |
+| `cluster_in_two_strata` | A cluster has records in two strata. It gives the position, from 0, of the first record whose stratum differs from that of its cluster's first record |
+| `stratum_too_small` | A stratum has fewer than two units, or doesn't hold two whole blocks. It gives the position of the first such stratum's first record |
 | `estimate_not_finite`, `replicate_not_finite` | The statistic gave a NaN or an infinity. To leave such resamples out, pass `if_not_finite: :skip` to `bootstrap`, and check its `skipped` count |
 | `confidence_out_of_range` | It isn't strictly between 0 and 1 |
 | `too_few_replicates` | There are fewer than two, or an interval's end would lie beyond the most extreme one |
 | `no_variation` | The least and the greatest replicate count as equal. There's a standard error, but no interval |
 | `one_sided` | All the replicates are on one side of the estimate, and none ties with it, so BC and BCa have no answer |
-| `flat_jackknife` | The jackknife's least and greatest replicates count as equal, so it has no `acceleration` for BCa |
+| `flat_jackknife` | The jackknife's least and greatest replicates count as equal, or each stratum's do, so it has no `acceleration` for BCa |
 | `too_skewed` | BCa's formula has no answer, though the other intervals may |
-| `mismatched_jackknife` | The jackknife has another estimate than the bootstrap, or its design has other units |
+| `mismatched_jackknife` | The jackknife has another estimate than the bootstrap, or its design has other units or strata |
 
 ## What's proved
 
-Of designs and resamples:
+Of designs and resamples, without strata:
 
 - Two records share a cluster exactly when their keys are equal. A resample is made of whole clusters, as many as the original has.
 - Each pair that's drawn is one of your pairs.
@@ -96,7 +142,14 @@ Of designs and resamples:
 - A resample's units are the generator's next picks, in order, and it takes nothing else from the generator.
 - A design is refused exactly for the causes in the first row above. So a series that's accepted in blocks holds two whole blocks.
 
-Of the bootstrap and the jackknife:
+Of strata:
+
+- Two records share a stratum exactly when their keys are equal. Each stratum has the units that its records would have alone, so no unit mixes strata.
+- A resample is a resample of each stratum in turn, with as many units as that stratum would get alone, and it takes the same random numbers as those separate draws. So a stratum of single records keeps its size, and a cluster is still drawn whole.
+- Strata are refused exactly if there are several, and a cluster is in two of them or one is too small.
+- One stratum gives the very same design as no strata.
+
+Of the bootstrap and the jackknife, with or without strata:
 
 - The same records and an equal generator give the same interval to the last bit, or the same refusal.
 - The bootstrap gives the statistic nothing but your records and such resamples. Its replicates are the statistic of its draws, in order, less any that it skips for not being finite.
@@ -110,9 +163,9 @@ Of all three kinds of interval:
 - The ends are finite and in order, and neither is beyond the replicates. The call never panics.
 - Each end lies between the two sorted replicates on either side of its rank, up to rounding. The rank is (B + 1) p, where B counts the replicates that weren't skipped, and p comes from the confidence or from Efron's formula.
 - An interval is refused exactly for the causes in the table, from `confidence_out_of_range` down, and with that cause's Problem. Here `flat_jackknife` means that the jackknife has no acceleration.
-- If all the replicates count as equal, there's no interval. If all the jackknife's do, it has no acceleration, and there's no BCa interval.
+- If all the replicates count as equal, there's no interval. If all the jackknife's do, it has no acceleration, and there's no BCa interval. Nor has it one if each stratum's do.
 - In BC and BCa, a tie counts as half below the estimate. Which side of it the tie really falls on makes no difference to the bias correction.
-- BCa refuses a jackknife that divides your records into other units than the bootstrap did.
+- BCa refuses a jackknife that divides your records into other units or other strata than the bootstrap did.
 
 ### Where the proofs stop
 
@@ -127,15 +180,15 @@ Of all three kinds of interval:
 
 - The formulas for standard errors, bias and acceleration, and that they never give a NaN.
 - That the floating-point comparison in the code and the claims puts the limit at exactly 1e-12, at every scale.
-- That a jackknife has an acceleration whenever its replicates vary.
+- That a jackknife has an acceleration whenever its replicates vary, or with strata, whenever some stratum's do.
 - Where an end lies between its two replicates, and that it's exactly the replicate at a rank that's a whole number.
-- That clusters are numbered in the order in which their keys first appear.
-- That BCa accepts the same units from another kind of design, such as blocks of one for single records.
-- Which Problem a design, a bootstrap or a jackknife fails with, each Problem's sentence, and the defaults.
+- That clusters and strata are numbered in the order in which their keys first appear.
+- That BCa accepts the same units from another kind of design, such as blocks of one for single records, and the same strata under other keys.
+- Which Problem a design, a bootstrap or a jackknife fails with, the position that it gives, each Problem's sentence, and the defaults.
 - Coverage.
 
 The tests compare with formulas worked by hand, with every possible resample of a short series, with a textbook's example, and with the truth in simulated studies.
 
 ## Speed
 
-On one core, with a mean as the statistic, 1,000 resamples of a million numbers take about 6 s singly, and 1 s in clusters or blocks. A jackknife of 100,000 numbers takes 0.5 s, and its time grows with the square of the size. Clusters and disjoint blocks are slower if they're many, since the other records are copied for each one. Only one sample is in memory at a time. bench/main.stet measures these.
+On one core, with a mean as the statistic, 1,000 resamples of a million numbers take about 6 s singly, and 1 s in clusters or blocks. A jackknife of 100,000 numbers takes 0.5 s, and its time grows with the square of the size. Clusters and disjoint blocks are slower if they're many, since the other records are copied for each one. Strata add little to these times, and a resample's time grows with its records, however many strata there are. A design with strata keeps another copy of the records, and its jackknife copies them once for each stratum. Only one sample is in memory at a time. bench/main.stet measures these.
