@@ -63,12 +63,6 @@ internal proof fn layout_decides_units(a: Design<Int>, b: Design<Int>) {
   }
 
   if a.layout() == b.layout() and a.strata is some(first) and b.strata is some(second) {
-    prove first.list.size == second.list.size and first.labels == second.labels
-    prove every number in 0..first.list.size {
-      first.list[number].units.division(first.list[number].records.size)
-        == second.list[number].units.division(second.list[number].records.size)
-    }
-
     same_ends(first, second, first.list.size)
     prove first.ends == second.ends
     prove every unit in 0..a.unit_count() {

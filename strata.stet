@@ -198,7 +198,6 @@ fn Strata.without(self, records: [T], unit: Int) -> List<T> {
 
     if not stratum.units.holds(own_unit, at, stratum.records.size) { continue }
     proof kept_all(stratum, records, own_unit, next, position)
-    proof kept_none(stratum, records, own_unit, position)
     proof kept_join(stratum, records, own_unit, 0, next, position)
     proof kept_join(stratum, records, own_unit, 0, position, position + 1)
     rest.extend(records[next..position])

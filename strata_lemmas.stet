@@ -5,15 +5,6 @@ part of resample
 proof fn positions_ascend(labels: [Int], label: Int) {
   claim is_ascending(positions_of(labels, label))
   claim every at in positions_of(labels, label) { 0 <= at < labels.size and labels[at] == label }
-
-  filtered_range_ascends(labels, label, labels.size)
-}
-
-proof fn filtered_range_ascends(labels: [Int], label: Int, size: Int) {
-  require 0 <= size <= labels.size
-  claim is_ascending(range_list(0, size).filter(at => labels[at] == label))
-
-  if size > 0 { filtered_range_ascends(labels, label, size - 1) }
 }
 
 proof fn kept_join<T: Copy>(
@@ -36,15 +27,11 @@ proof fn kept_join<T: Copy>(
 proof fn kept_all<T: Copy>(stratum: Stratum<T>, records: [T], unit: Int, from: Int, to: Int) {
   require 0 <= from <= to <= records.size, every at in from..to { not stratum.is_in_unit(at, unit) }
   claim identical(stratum.kept(records, unit, from, to), records[from..to])
-
-  filter_all(range_list(from, to), at => not stratum.is_in_unit(at, unit))
 }
 
 proof fn kept_none<T: Copy>(stratum: Stratum<T>, records: [T], unit: Int, position: Int) {
   require 0 <= position < records.size, stratum.is_in_unit(position, unit)
   claim stratum.kept(records, unit, position, position + 1).size == 0
-
-  filter_none(range_list(position, position + 1), at => not stratum.is_in_unit(at, unit))
 }
 
 // Moving a block on by one of its stratum's records only changes the two at its ends.
@@ -67,13 +54,6 @@ proof fn block_moves_on<T: Copy>(stratum: Stratum<T>, records: [T], start: Int, 
     records[..comes] + [records[comes]] + between + records[goes + 1..],
   )
   claim between.size == goes - comes - length
-
-  prove comes < goes
-  prove every at in 0..stratum.positions.size {
-    stratum.units.is_in_unit(at, stratum.positions.size, start) == (start <= at < start + length)
-      and stratum.units.is_in_unit(at, stratum.positions.size, start - 1)
-        == (start - 1 <= at < start + length - 1)
-  }
 
   filter_same(
     range_list(comes + 1, goes),
@@ -118,7 +98,6 @@ proof fn kept_in_block<T: Copy>(
   kept_all(stratum, records, start, before + 1, stratum.positions[at])
   if at > start {
     kept_in_block(stratum, records, start, length, at - 1)
-    kept_none(stratum, records, start, before)
     kept_join(stratum, records, start, from, before, before + 1)
     kept_join(stratum, records, start, from, before + 1, stratum.positions[at])
   }
@@ -137,11 +116,6 @@ proof fn same_kept(a: Stratum<Int>, b: Stratum<Int>, records: [Int], unit: Int) 
     a.units.division(a.records.size) == b.units.division(b.records.size)
   require unit < a.units.count()
   claim a.kept(records, unit, 0, records.size) == b.kept(records, unit, 0, records.size)
-
-  size = a.positions.size
-  prove every at in 0..size {
-    a.units.is_in_unit(at, size, unit) == b.units.is_in_unit(at, size, unit)
-  }
 
   filter_same(
     range_list(0, records.size),
@@ -325,8 +299,6 @@ proof fn together_in_each_stratum(strata: Strata<Int>, sample: [Int], count: Int
       } by {
         together_in_each_pick(grouping, picks, a, b)
       }
-
-      prove sample == sample[..cut] + sample[cut..]
     }
   }
 }
