@@ -191,4 +191,4 @@ The tests compare with formulas worked by hand, with every possible resample of 
 
 ## Speed
 
-On one core, with a mean as the statistic, 1,000 resamples of a million numbers take about 6 s singly, and 1 s in clusters or blocks. A jackknife of 100,000 numbers takes 0.5 s, and its time grows with the square of the size. Clusters and disjoint blocks are slower if they're many, since the other records are copied for each one. Strata add little to these times, and a resample's time grows with its records, however many strata there are. A design with strata keeps another copy of the records, and its jackknife copies them once for each stratum. Only one sample is in memory at a time. bench/main.stet measures these.
+On one core, with a mean as the statistic, 1,000 resamples of a million numbers take about 6 s singly, and 1 s in clusters or blocks. A jackknife of 100,000 numbers takes 0.5 s, and its time grows with the square of the size. Clusters and disjoint blocks are slower if they're many, since the other records are copied for each one. Single records take about as long in strata, and a resample's time grows with its records, however many strata there are. A design with strata keeps another copy of the records, and its jackknife copies them once for each stratum. Only one sample is in memory at a time. bench/main.stet measures these.
