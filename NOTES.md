@@ -7,12 +7,14 @@
 4. The jackknife gives what I'd get by deleting each unit by hand and recomputing.
 5. Each replicate costs one evaluation of my statistic, and the estimate costs one more.
 6. A block's records are consecutive, and stay in their order. Only a circular block goes on from the last record to the first. With strata, all of this is within the block's stratum.
-7. If my data can't support an answer, I'm told why, and never handed a NaN or a made-up interval. An interval's ends are finite, in order and within the replicates.
+7. If my data can't support an answer, I'm told why, and never handed a NaN or a made-up interval. An interval's ends are finite and in order, and a bootstrap's are within the replicates.
 8. A replicate that counts as equal to my estimate never tilts a bias correction to one side. README.md says which values count as equal.
 9. If all of my replicates count as equal, I get no interval.
 10. I never get a design in blocks from a series, or with a stratum, that doesn't hold two whole blocks.
 11. Every resample has as many units from each stratum as that stratum would get alone, and no unit mixes strata.
 12. One stratum gives exactly what no strata give, to the last bit, and either's jackknife serves the other's BCa.
+13. A t interval takes no random numbers, and no further evaluation of my statistic.
+14. For the mean of single records, it's the textbook's t interval, up to rounding. For a difference of means between two strata of single records, it's Welch's.
 
 ## Other rules
 - Clusters and strata are numbered in the order in which their keys first appear. Circular and moving blocks are numbered by where they start. Units are numbered stratum by stratum.
@@ -25,6 +27,10 @@
   - The jackknife's variance is Σ (k - 1) v.
   - Its bias is Σ (k - 1), times the mean excess of all the replicates over the estimate.
   - Its acceleration is -Σ ((k - 1)³ t / k²), divided by 6 (Σ ((k - 1)² v / k))^1.5. There's none if each stratum's replicates count as equal among themselves.
+- A t interval's ends are the estimate minus and plus t times the jackknife's standard error, with no bias subtracted. Student's distribution has the probability (1 + confidence) / 2 below t. For a confidence from 0.5 to 0.999999, t is right to seven significant digits.
+  - Without strata, it has k - 1 degrees of freedom. With strata, they're Welch's, (Σ w)² divided by Σ (w² / (k - 1)), where w is (k - 1) v. They're never rounded.
+  - If each stratum's replicates count as equal among themselves, Welch's formula would be 0 / 0, or a ratio of rounding errors. Then there are no degrees of freedom, and no interval.
+  - It's refused for its confidence first, then for `no_variation`, then for `flat_jackknife`, and last if the standard error or an end is too large for an F64.
 - Records that are refused without strata keep that refusal. After that, a cluster in two strata is reported before a stratum that's too small.
 - A standard error or a bias that's too large for an F64 is infinite.
 - The jackknife never skips a replicate that isn't finite, since its formulas need every unit.
