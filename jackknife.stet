@@ -14,6 +14,9 @@ pub type Jackknife {
   // BCa's measure of how fast the standard error changes with the true value. It's none if the
   // replicates all count as equal, or with strata, if each stratum's do.
   pub readonly acceleration: F64?,
+  // Those of the t interval, which needn't be whole. With strata they're Welch's, and there are
+  // none if each stratum's replicates count as equal.
+  pub readonly degrees_of_freedom: F64?,
   layout: Layout,
 }
   claim every replicate in @replicates { replicate.is_finite() }
@@ -62,15 +65,23 @@ pub fn Design.jackknife<T: Copy, E>(self, statistic: fn([T]) -> F64 fails E) -> 
     replicates.push(replicate)
   }
 
-  Summary { standard_error, bias, acceleration } = match @strata {
+  Summary { standard_error, bias, acceleration, degrees_of_freedom } = match @strata {
     none => Summary.of(replicates, estimate, @units.effective_count(@records.size))
     some(strata) => Summary.within(strata, replicates, estimate)
   }
 
-  Jackknife { estimate, standard_error, bias, acceleration, replicates, layout: @layout() }
+  Jackknife {
+    estimate,
+    standard_error,
+    bias,
+    acceleration,
+    degrees_of_freedom,
+    replicates,
+    layout: @layout(),
+  }
 }
 
-type Summary { standard_error: F64, bias: F64, acceleration: F64? }
+type Summary { standard_error: F64, bias: F64, acceleration: F64?, degrees_of_freedom: F64? }
 
 fn Summary.of(replicates: [F64], estimate: F64, units: F64) -> Summary {
   // The replicates share most of their records, so they vary far less than new samples would.
@@ -82,6 +93,7 @@ fn Summary.of(replicates: [F64], estimate: F64, units: F64) -> Summary {
     standard_error: moments.root_mean_square_deviation(replicates) * inflation.sqrt(),
     bias: moments.mean_excess(replicates, estimate) * inflation,
     acceleration: skewness.map(skew => -skew / (6.0 * units.sqrt())),
+    degrees_of_freedom: inflation,
   }
 }
 
@@ -104,21 +116,24 @@ fn Summary.within<T: Copy>(strata: Strata<T>, replicates: [F64], estimate: F64) 
   (central, exponent) = moments.of_groups(groups)
 
   var inflation = math.ExactSum.new(), variance = math.ExactSum.new()
-  var squares = math.ExactSum.new(), cubes = math.ExactSum.new()
+  var squares = math.ExactSum.new(), cubes = math.ExactSum.new(), welch_divisor = 0.0
   for number, stratum in strata.list {
     k = stratum.units.effective_count(stratum.records.size)
     inflation.add(k - 1.0)
     variance.add_product(k - 1.0, central[number].square)
     squares.add_product((k - 1.0).powi(2) / k, central[number].square)
     cubes.add_product((k - 1.0).powi(3) / k.powi(2), central[number].cube)
+    welch_divisor += (k - 1.0) * central[number].square.powi(2)  // It's w² / (k - 1).
   }
 
   // The first test implies the second, and is only here because that isn't proved of floats.
   is_flat = ties.are_all_tied(replicates) or groups.all(group => ties.are_all_tied(group))
   prove is_flat or any number in 0..groups.size { vary(groups[number]) }
+  scaled_variance = variance.value()
   Summary {
-    standard_error: variance.value().sqrt().ldexp(exponent),
+    standard_error: scaled_variance.sqrt().ldexp(exponent),
     bias: moments.mean_excess(replicates, estimate) * inflation.value(),
     acceleration: if is_flat { none } else { -cubes.value() / (6.0 * squares.value().pow(1.5)) },
+    degrees_of_freedom: if is_flat { none } else { scaled_variance.powi(2) / welch_divisor },
   }
 }

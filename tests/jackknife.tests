@@ -20,6 +20,20 @@ test "removing the bias from the plug-in variance gives the unbiased one" {
   expect (jackknife.estimate - jackknife.bias).is_near(jackknife.estimate * 26.0 / 25.0, 1e-10)
 }
 
+test "without strata, there's one degree of freedom fewer than the units that cover the records" {
+  records = numbered(10)
+  (design, degrees) = each(
+    (resample.singly(records), 9.0),
+    (resample.by_cluster(records, record => record % 3), 2.0),
+    (resample.in_blocks(records, 4, :circular), 1.5),
+    (resample.in_blocks(records, 4, :moving), 1.5),
+    (resample.in_blocks(records, 4, :disjoint), 2.0),
+  )
+
+  expect design.jackknife(fingerprint).degrees_of_freedom == degrees
+  expect design.jackknife(_ => 7.0).degrees_of_freedom == degrees
+}
+
 test "the jackknife evaluates the statistic once for each unit, and once for the estimate" {
   var evaluations = 0
   _ = resample.singly(spatial_scores).jackknife(sample => {

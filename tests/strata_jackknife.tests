@@ -9,6 +9,7 @@ fn seven_records() -> Design<F64> {
 }
 
 fn acceleration_of(jackknife: Jackknife) -> F64 { jackknife.acceleration else F64.nan() }
+fn degrees_of(jackknife: Jackknife) -> F64 { jackknife.degrees_of_freedom else F64.nan() }
 
 test "a difference of means gets its textbook standard error, and no bias" {
   var evaluations = 0
@@ -64,7 +65,7 @@ test "the results are the formulas worked by hand" (start: Study) {
   study = start.padded()
   jackknife = study.design().jackknife(sample => fingerprint(sample) / 1e9)
 
-  var done = 0, inflation = 0.0, variance = 0.0, squares = 0.0, cubes = 0.0
+  var done = 0, inflation = 0.0, variance = 0.0, squares = 0.0, cubes = 0.0, divisor = 0.0
   for alone in study.separate_designs() {
     k = match study.scheme {
       :blocks(length, :circular | :moving) => F64(alone.records.size) / F64(length)
@@ -79,6 +80,7 @@ test "the results are the formulas worked by hand" (start: Study) {
     variance += (k - 1.0) * v
     squares += (k - 1.0).powi(2) * v / k
     cubes += (k - 1.0).powi(3) * t / (k * k)
+    divisor += ((k - 1.0) * v).powi(2) / (k - 1.0)
   }
 
   expect jackknife.standard_error.is_near(variance.sqrt(), 1e-12)
@@ -87,6 +89,7 @@ test "the results are the formulas worked by hand" (start: Study) {
     1e-11,
   )
   expect acceleration_of(jackknife).is_near(-cubes / (6.0 * squares.pow(1.5)), 1e-12)
+  expect degrees_of(jackknife).is_near(variance.powi(2) / divisor, 1e-10)
 }
 
 test "records that only differ between strata have no error and no acceleration" {
@@ -117,6 +120,14 @@ test "there's an acceleration unless each stratum's replicates count as equal" {
   expect scripted(2.0, [1.0, 1.0, near], [4.0, 4.0 * far]).acceleration is not none
 }
 
+test "there are degrees of freedom unless each stratum's replicates count as equal" {
+  (near, far) = (1.0 + 0.9e-12, 1.0 + 1.1e-12)
+  expect scripted(2.0, [1.0, 1.0, 1.0], [4.0, 4.0]).degrees_of_freedom is none
+  expect scripted(2.0, [1.0, 1.0, near], [4.0, 4.0 * near]).degrees_of_freedom is none
+  expect degrees_of(scripted(2.0, [1.0, 1.0, far], [4.0, 4.0])).is_near(2.0, 1e-14)
+  expect degrees_of(scripted(2.0, [1.0, 1.0, 1.0], [4.0, 4.0 * far])).is_near(1.0, 1e-14)
+}
+
 test "a stratum of huge equal replicates doesn't hide how another's tiny ones vary" {
   tiny = [1e-300, 2e-300, 6e-300]
   var script = Script.new(0.0, tiny)
@@ -125,6 +136,7 @@ test "a stratum of huge equal replicates doesn't hide how another's tiny ones va
   jackknife = each(scripted(0.0, [1e300, 1e300], tiny), scripted(0.0, tiny, [1e300, 1e300]))
   expect (jackknife.standard_error / alone.standard_error).is_near(1.0, 1e-14)
   expect acceleration_of(jackknife).is_near(acceleration_of(alone), 1e-14)
+  expect degrees_of(jackknife).is_near(2.0, 1e-14)
 }
 
 test "finite replicates of any size never give a NaN" (estimate: F64, a: List<F64>, b: List<F64>) {
@@ -134,11 +146,18 @@ test "finite replicates of any size never give a NaN" (estimate: F64, a: List<F6
   jackknife = scripted(estimate, first, second)
   expect jackknife.standard_error >= 0.0 and not jackknife.bias.is_nan()
   if jackknife.acceleration is some(acceleration) { expect acceleration.abs() <= 1.0 / 6.0 }
+
+  // Welch's degrees of freedom are between the smallest stratum's and the total of them all.
+  if jackknife.degrees_of_freedom is some(degrees) {
+    expect F64(min(first.size, second.size) - 1) - 1e-9 <= degrees
+    expect degrees <= F64(first.size + second.size - 2) + 1e-9
+  }
 }
 
-test "the largest and the smallest replicates keep their acceleration" {
+test "the largest and the smallest replicates keep their acceleration and degrees of freedom" {
   size = each(F64.max_value(), (1.0).ldexp(-1074))
   jackknife = scripted(0.0, [size, -size, -size], [0.0, 0.0, 0.0, size])
   ordinary = scripted(0.0, [1.0, -1.0, -1.0], [0.0, 0.0, 0.0, 1.0])
   expect acceleration_of(jackknife).is_near(acceleration_of(ordinary), 1e-14)
+  expect degrees_of(jackknife).is_near(degrees_of(ordinary), 1e-14)
 }
