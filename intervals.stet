@@ -1,4 +1,5 @@
-// Confidence intervals, whose ends are quantiles of the bootstrap's replicates.
+// Confidence intervals. A bootstrap's ends are quantiles of its replicates, and a jackknife's come
+// from its standard error.
 
 part of resample
 
@@ -18,7 +19,7 @@ pub fn Bootstrap.percentile_interval(self, confidence: F64 = 0.95) -> Interval f
   claim if @percentile_levels(confidence) fails problem { fails problem }
 
   tail = tail_probability(confidence)
-  @check_variation()
+  check_variation(@replicates)
   @interval_between(tail, 1.0 - tail)
 }
 
@@ -51,9 +52,23 @@ pub fn Bootstrap.bca_interval(self, jackknife: Jackknife, confidence: F64 = 0.95
   if jackknife.estimate != @estimate or jackknife.layout != @layout { fail :mismatched_jackknife }
 
   // This comes first so that constant records get the same answer from every kind of interval.
-  @check_variation()
+  check_variation(@replicates)
   acceleration = jackknife.acceleration else fail :flat_jackknife
   @corrected_interval(confidence, acceleration)
+}
+
+// Returns the estimate minus and plus Student's t times the standard error, with no bias
+// subtracted. Where units are few, it holds the truth more often than a bootstrap's intervals do.
+// It's symmetric, so it ignores skew and can include impossible values.
+pub fn Jackknife.t_interval(self, confidence: F64 = 0.95) -> Interval fails Problem {
+  tail = tail_probability(confidence)
+  check_variation(@replicates)
+  degrees = @degrees_of_freedom else fail :flat_jackknife
+
+  margin = student.critical_value(tail, degrees) * @standard_error
+  (low, high) = (@estimate - margin, @estimate + margin)
+  if not (low.is_finite() and high.is_finite()) { fail :interval_not_finite }
+  Interval { low, high }
 }
 
 fn Bootstrap.corrected_interval(self, confidence: F64, acceleration: F64) -> Interval
@@ -67,7 +82,7 @@ fn Bootstrap.corrected_interval(self, confidence: F64, acceleration: F64) -> Int
   claim if @efron_levels(confidence, acceleration) fails problem { fails problem }
 
   z = normal.quantile(tail_probability(confidence))
-  @check_variation()
+  check_variation(@replicates)
   z0 = @median_bias()
   @interval_between(corrected_level(z, z0, acceleration), corrected_level(-z, z0, acceleration))
 }
@@ -101,8 +116,8 @@ fn tail_probability(confidence: F64) -> F64 fails Problem {
 // Equal replicates, as from 30 patients of whom none relapsed, would give an interval of no width.
 // That would claim a certainty that the data doesn't support, and so would one whose width is only
 // rounding.
-fn Bootstrap.check_variation(self) fails Problem {
-  if ties.are_all_tied(@replicates) { fail :no_variation }
+fn check_variation(replicates: [F64]) fails Problem {
+  if ties.are_all_tied(replicates) { fail :no_variation }
 }
 
 fn Bootstrap.interval_between(self, low_level: F64, high_level: F64) -> Interval fails Problem {

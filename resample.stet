@@ -10,6 +10,8 @@
 //     bootstrap = design.bootstrap(mean_stay, edit rng)
 //     interval = bootstrap.bca_interval(design.jackknife(mean_stay), 0.95)
 //
+// If the units are few, use `design.jackknife(mean_stay).t_interval(0.95)` instead.
+//
 // Coverage is approximate, and the jackknife is unreliable for a median or any other statistic that
 // isn't smooth.
 
@@ -22,6 +24,7 @@ import ./clusters { Clusters }
 import ./moments
 import ./normal
 import ./quantiles { Ascending }
+import ./student
 import ./ties
 
 part design, units, strata, bootstrap, jackknife, intervals
@@ -58,10 +61,12 @@ pub type Problem =
   // The jackknife that was given for a BCa interval is of another statistic or design.
   | mismatched_jackknife
   // The jackknife's replicates all count as equal, as a median's can, so BCa has no acceleration.
-  // With strata, it's enough that each stratum's do.
+  // With strata, it's enough that each stratum's do, and then there's no t interval either.
   | flat_jackknife
   // The statistic is so skewed that BCa's formula has no answer at this confidence.
   | too_skewed
+  // The jackknife's standard error, or an end of its t interval, is too large for an F64.
+  | interval_not_finite
 
 Problem is Shown {
   fn text(self) -> Text {
@@ -83,6 +88,7 @@ Problem is Shown {
       :mismatched_jackknife => "the jackknife isn't of the bootstrap's statistic and design"
       :flat_jackknife => "the statistic is the same whichever unit is left out"
       :too_skewed => "the statistic is too skewed for a BCa interval at this confidence"
+      :interval_not_finite => "the standard error or an end of the interval is too large for an F64"
     }
   }
 }

@@ -25,6 +25,10 @@ test "each problem prints its own sentence" {
     (Problem.mismatched_jackknife, "the jackknife isn't of the bootstrap's statistic and design"),
     (Problem.flat_jackknife, "the statistic is the same whichever unit is left out"),
     (Problem.too_skewed, "the statistic is too skewed for a BCa interval at this confidence"),
+    (
+      Problem.interval_not_finite,
+      "the standard error or an end of the interval is too large for an F64",
+    ),
   )
 
   expect "{problem}" == sentence
