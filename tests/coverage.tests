@@ -88,6 +88,29 @@ test "with five units in each stratum, 95% intervals hold the truth about 89% of
   expect 860 <= hits <= 920
 }
 
+test "with five units, t intervals hold the truth about 95% of the time, and percentile ones 84%" {
+  var rng = random.new(1), t_hits = 0, percentile_hits = 0
+  for _ in 0..1000 {
+    design = resample.singly(List.filled_by(5, _ => rng.normal()))
+    bootstrap = design.bootstrap(mean, edit rng, replicates: 399)
+    t_hits += Int(design.jackknife(mean).t_interval().contains(0.0))
+    percentile_hits += Int(bootstrap.percentile_interval().contains(0.0))
+  }
+
+  // By chance alone, these vary by about 7 and 12.
+  expect 930 <= t_hits <= 970
+  expect 805 <= percentile_hits <= 875
+}
+
+test "with five units in each stratum, 95% t intervals hold the truth about 95% of the time" {
+  var rng = random.new(1), hits = 0
+  for _ in 0..1000 {
+    hits += Int(small_trial(edit rng).jackknife(arm_difference).t_interval().contains(0.0))
+  }
+
+  expect 930 <= hits <= 975
+}
+
 // In strata of two, leaving a record out takes away half as much weight as the formula supposes.
 test "the jackknife's error is too small for a statistic that pools small strata" {
   records = List.filled_by(200, at => (at / 2, F64(at % 2)))

@@ -1,6 +1,7 @@
 import random
 import resample
 import ./helpers { Script }
+import ./scripted { jackknife_of }
 
 test "finite replicates of any size never give a NaN" (estimate: F64, values: List<F64>) {
   replicates = values.filter(value => value.is_finite())
@@ -19,6 +20,24 @@ test "finite replicates of any size never give a NaN" (estimate: F64, values: Li
 
   interval = bootstrap.bca_interval(jackknife, 0.2) catch _ { return }
   expect interval.low.is_finite() and interval.high.is_finite() and interval.low <= interval.high
+}
+
+test "a t interval is finite, and widens with the confidence" (estimate: F64, values: List<F64>) {
+  replicates = values.filter(value => value.is_finite())
+  if not estimate.is_finite() or replicates.size < 2 { return }
+  jackknife = jackknife_of(estimate, replicates)
+
+  var narrower = resample.Interval { low: estimate, high: estimate }
+  for confidence in [(1.0).ldexp(-1074), 1e-9, 0.5, 0.95, (1.0).nextafter(0.0)] {
+    interval = jackknife.t_interval(confidence) catch problem {
+      expect problem is :no_variation | :interval_not_finite
+      return
+    }
+
+    expect interval.low.is_finite() and interval.high.is_finite()
+    expect interval.contains(narrower.low) and interval.contains(narrower.high)
+    narrower = interval
+  }
 }
 
 test "a standard error that's too large for a float is infinite" {
