@@ -85,6 +85,18 @@ pub spec fn Bootstrap.efron_levels(self, confidence: F64, acceleration: F64) -> 
   levels
 }
 
+// The ends of a t interval, or why it has none.
+pub spec fn Jackknife.t_ends(self, confidence: F64) -> (F64, F64) fails Problem {
+  if not (0.0 < confidence < 1.0) { fail :confidence_out_of_range }
+  if not vary(@replicates) { fail :no_variation }
+  degrees = @degrees_of_freedom else fail :flat_jackknife
+
+  t = student.critical_value((1.0 - confidence) / 2.0, degrees)
+  ends = (@estimate - t * @standard_error, @estimate + t * @standard_error)
+  if not (ends.0.is_finite() and ends.1.is_finite()) { fail :interval_not_finite }
+  ends
+}
+
 // The share of the replicates that are below the estimate, with half of those that tie with it.
 pub spec fn Bootstrap.share_below(self) -> F64 {
   below = F64(@replicates.count(replicate => is_clearly_below(replicate, @estimate)))

@@ -61,6 +61,14 @@ pub fn Bootstrap.bca_interval(self, jackknife: Jackknife, confidence: F64 = 0.95
 // subtracted. Where units are few, it holds the truth more often than a bootstrap's intervals do.
 // It's symmetric, so it ignores skew and can include impossible values.
 pub fn Jackknife.t_interval(self, confidence: F64 = 0.95) -> Interval fails Problem {
+  claim never panics
+  claim if succeeds { result.low.is_finite() and result.high.is_finite() }
+  claim if @t_ends(confidence) returns ends { succeeds and (result.low, result.high) == ends }
+  claim if @t_ends(confidence) fails problem { fails problem }
+
+  // No standard error is negative, but that's only tested, since the prover can't follow `ldexp`.
+  claim if succeeds and not (@standard_error < 0.0) { result.low <= @estimate <= result.high }
+
   tail = tail_probability(confidence)
   check_variation(@replicates)
   degrees = @degrees_of_freedom else fail :flat_jackknife

@@ -42,6 +42,15 @@ pub fn Design.jackknife<T: Copy, E>(self, statistic: fn([T]) -> F64 fails E) -> 
     strata.vary_within(result.replicates)
   }
 
+  claim if succeeds {
+    match @strata {
+      none => result.degrees_of_freedom is some(degrees)
+        and identical(degrees, @units.effective_count(@records.size) - 1.0)
+      some(strata) => (result.degrees_of_freedom is not none)
+        == (vary(result.replicates) and strata.vary_within(result.replicates))
+    }
+  }
+
   // If the statistic has no failure of its own, these are the only causes of a refusal.
   claim if E is nothing {
     succeeds
@@ -103,6 +112,8 @@ fn Summary.of(replicates: [F64], estimate: F64, units: F64) -> Summary {
 fn Summary.within<T: Copy>(strata: Strata<T>, replicates: [F64], estimate: F64) -> Summary {
   require replicates.size == strata.start(strata.list.size)
   claim result.acceleration is none or (vary(replicates) and strata.vary_within(replicates))
+  claim (result.degrees_of_freedom is not none)
+    == (vary(replicates) and strata.vary_within(replicates))
 
   groups = List.filled_by(
     strata.list.size,

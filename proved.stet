@@ -140,6 +140,24 @@ pub fn interval_by(
   }
 }
 
+// Nor does a t interval. And neither of its ends is ever a NaN or an infinity.
+pub fn t_interval_of(
+  design: Design<Int>,
+  statistic: fn([Int]) -> F64,
+  confidence: F64,
+) -> Interval {
+  claim if succeeds { result.low.is_finite() and result.high.is_finite() }
+  claim if succeeds {
+    any a in 0..design.unit_count() {
+      any b in 0..design.unit_count() {
+        really_differ([statistic(design.without(a)), statistic(design.without(b))])
+      }
+    }
+  }
+
+  design.jackknife(statistic).t_interval(confidence)
+}
+
 spec fn really_differ(values: [F64]) -> Bool {
   any a in values {
     any b in values { not ((a - b).abs() * 1e12 <= max(a.abs(), b.abs())) }

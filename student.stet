@@ -7,6 +7,7 @@ import ./normal
 // tail from 1e-17 to a half.
 pub fn critical_value(tail: F64, degrees: F64) -> F64 {
   require 0.0 < tail <= 0.5
+  claim not (result < 0.0)
 
   // The search loses digits as the degrees grow, and the expansion gains them. Here both have nine.
   if degrees > 1e5 { from_normal(tail, degrees) } else { by_bisection(tail, degrees) }
