@@ -1,6 +1,6 @@
 # resample
 
-Estimates how much a statistic would vary if its data were collected again, by the bootstrap and the jackknife. You bring records of any type, a function from a sample to a number, and a random generator. You get standard errors, and percentile and bias-corrected confidence intervals.
+Estimates how much a statistic would vary if its data were collected again, by the bootstrap and the jackknife. You bring records of any type, a function from a sample to a number, and a random generator. You get standard errors, and percentile, bias-corrected and t confidence intervals.
 
 Add it to a program with `stet add FOLDER stats/resample`, where FOLDER is this one.
 
@@ -87,27 +87,57 @@ One stratum is the same as none. A second `within_strata` replaces the first, so
 
 There are two limits:
 
-- Few units in a stratum make the bootstrap's intervals too narrow. With five hospitals in each arm, 95% intervals held the truth in 89% of simulated trials.
+- Few units in a stratum make the bootstrap's intervals too narrow. With five hospitals in each arm, 95% intervals held the truth in 89% of simulated trials. Use the jackknife's t interval there.
 - The jackknife assumes that your statistic gives each stratum a fixed weight, as a difference of means does. If it pools small strata, as a mean of all the records does, the jackknife's standard error is too small.
+
+## With few units, use the t interval
+
+With few units, the bootstrap's intervals are too narrow. In 1,000 simulated studies of five hospitals, the 95% percentile interval for a mean held the truth in 84%, and the jackknife's t interval in 94%. It works in every design, with or without strata, and needs no bootstrap or random numbers.
+
+```stet
+import stats/resample
+
+fn mean(values: [F64]) -> F64 { values.sum() / F64(values.size) }
+
+fn main() {
+  jackknife = resample.singly([2.0, 4.0, 4.0, 5.0, 10.0]).jackknife(mean)
+  interval = jackknife.t_interval(0.95)
+
+  Console.print("from {interval.low.to_fixed(2)} to {interval.high.to_fixed(2)}")  // 1.28 to 8.72
+  if jackknife.degrees_of_freedom is some(degrees) {
+    Console.print("{degrees} degrees of freedom")  // 4
+  }
+}
+```
+
+Its ends are the estimate minus and plus Student's t times the standard error, and may lie beyond the replicates. The bias isn't subtracted. For a confidence from 0.5 to 0.999999, t is right to seven significant digits.
+
+Without strata, there are k - 1 degrees of freedom, where k is the number of units, or for circular and moving blocks, the series' size over the block's length. With strata they're Welch's, and there are none if each stratum's replicates count as equal. They needn't be whole, and are never rounded. So the mean of single records gets the textbook's t interval, and a difference of means between two strata of them gets Welch's.
+
+There are two limits:
+
+- It's symmetric, so it ignores skew, and can include impossible values, such as a negative variance.
+- It's only as good as the jackknife's standard error. That's unreliable for a median, and too small for a statistic that pools small strata.
 
 ## Get results
 
 | Call | Evaluates the statistic | Gives |
 |-|-|-|
 | `design.bootstrap(statistic, edit rng, replicates: 10_000)` | Once per replicate, and once more | `estimate`, `standard_error`, `bias`, `replicates` |
-| `design.jackknife(statistic)` | Once per unit, and once more | The same, and `acceleration` |
+| `design.jackknife(statistic)` | Once per unit, and once more | The same, `acceleration` and `degrees_of_freedom` |
 | `bootstrap.percentile_interval(0.95)` | Never | `low` and `high` |
 | `bootstrap.bias_corrected_interval(0.95)` | Never | Efron's BC interval |
 | `bootstrap.bca_interval(jackknife, 0.95)` | Never | Efron's BCa interval, which corrects for skew too |
+| `jackknife.t_interval(0.95)` | Never | The t interval, for few units |
 | `design.draw(edit rng)`, `design.without(unit)` | Never | One sample, for a loop of your own |
 
 The numbers shown are the defaults. Records are copied into each sample, so if yours are large or can't be copied, resample their positions.
 
-Coverage is approximate. Intervals tend to be too narrow if there are few units, or if blocks are shorter than the correlation lasts or are much of the series. The jackknife, and so BCa, is unreliable for a statistic that isn't smooth, such as a median. An interval can have no width even though the replicates vary: if nearly every resample of some ratings has the median 3, it runs from 3 to 3.
+Coverage is approximate. The bootstrap's intervals tend to be too narrow if there are few units, and any interval does if blocks are shorter than the correlation lasts or are much of the series. The jackknife, and so BCa and the t interval, is unreliable for a statistic that isn't smooth, such as a median. An interval can have no width even though the replicates vary: if nearly every resample of some ratings has the median 3, it runs from 3 to 3.
 
 ## Values that count as equal
 
-Two values of a statistic count as equal if they differ by at most 1e-12 times the larger of their two absolute values. In BC and BCa, a replicate that counts as equal to the estimate is a tie. Replicates that all count as equal give no interval, and a jackknife's give no acceleration. With strata, there's no acceleration if each stratum's count as equal among themselves. Nothing is rounded, and you can't change the limit.
+Two values of a statistic count as equal if they differ by at most 1e-12 times the larger of their two absolute values. In BC and BCa, a replicate that counts as equal to the estimate is a tie. Replicates that all count as equal give no interval, and a jackknife's give no acceleration. With strata, there's no acceleration and no t interval if each stratum's count as equal among themselves. Nothing is rounded, and you can't change the limit.
 
 No rule can always tell rounding from real variation:
 
@@ -128,9 +158,10 @@ A call fails with a `resample.Problem`, which prints as a sentence. A statistic'
 | `too_few_replicates` | There are fewer than two, or an interval's end would lie beyond the most extreme one |
 | `no_variation` | The least and the greatest replicate count as equal. There's a standard error, but no interval |
 | `one_sided` | All the replicates are on one side of the estimate, and none ties with it, so BC and BCa have no answer |
-| `flat_jackknife` | The jackknife's least and greatest replicates count as equal, or each stratum's do, so it has no `acceleration` for BCa |
+| `flat_jackknife` | The jackknife's least and greatest replicates count as equal, or each stratum's do, so it has no `acceleration` for BCa. A t interval gives this if each stratum's count as equal, but not all the replicates do |
 | `too_skewed` | BCa's formula has no answer, though the other intervals may |
 | `mismatched_jackknife` | The jackknife has another estimate than the bootstrap, or its design has other units or strata |
+| `interval_not_finite` | The jackknife's standard error, or an end of its t interval, is too large for an F64 |
 
 ## What's proved
 
@@ -151,21 +182,28 @@ Of strata:
 
 Of the bootstrap and the jackknife, with or without strata:
 
-- The same records and an equal generator give the same interval to the last bit, or the same refusal.
+- The same records and an equal generator give the same percentile, BC or BCa interval to the last bit, or the same refusal.
 - The bootstrap gives the statistic nothing but your records and such resamples. Its replicates are the statistic of its draws, in order, less any that it skips for not being finite.
 - Whether it succeeds or fails, the bootstrap leaves the generator just after the last resample that it evaluated.
 - Each jackknife replicate is the statistic of your records, in their order, with one unit deleted, and each unit has one.
 - A bootstrap or jackknife that succeeds has evaluated the statistic once per replicate, and once more.
 - If the statistic can't fail, they're refused exactly when it gives a value that isn't finite and isn't skipped, or a bootstrap has fewer than two replicates.
 
-Of all three kinds of interval:
+Of the bootstrap's three kinds of interval:
 
 - The ends are finite and in order, and neither is beyond the replicates. The call never panics.
 - Each end lies between the two sorted replicates on either side of its rank, up to rounding. The rank is (B + 1) p, where B counts the replicates that weren't skipped, and p comes from the confidence or from Efron's formula.
-- An interval is refused exactly for the causes in the table, from `confidence_out_of_range` down, and with that cause's Problem. Here `flat_jackknife` means that the jackknife has no acceleration.
+- An interval is refused exactly for the causes in the table, from `confidence_out_of_range` to `mismatched_jackknife`, and with that cause's Problem. Here `flat_jackknife` means that the jackknife has no acceleration.
 - If all the replicates count as equal, there's no interval. If all the jackknife's do, it has no acceleration, and there's no BCa interval. Nor has it one if each stratum's do.
 - In BC and BCa, a tie counts as half below the estimate. Which side of it the tie really falls on makes no difference to the bias correction.
 - BCa refuses a jackknife that divides your records into other units or other strata than the bootstrap did.
+
+Of the t interval:
+
+- Its ends are the estimate minus and plus the standard error times the package's t, for that confidence and the jackknife's degrees of freedom. That this t is Student's is only tested.
+- The ends are finite, which is checked on every call. They're in order, with the estimate between them, given that the standard error isn't negative. The call never panics.
+- It's refused exactly if the confidence is out of range, all the replicates count as equal, there are no degrees of freedom, or an end wouldn't be finite, and with the Problem of the first of those that applies.
+- Without strata, there are always k - 1 degrees of freedom, for the k that the standard error uses. With strata, there are none exactly if all the replicates count as equal, or each stratum's do.
 
 ### Where the proofs stop
 
@@ -178,7 +216,8 @@ Of all three kinds of interval:
 
 ### What's only tested
 
-- The formulas for standard errors, bias and acceleration, and that they never give a NaN.
+- The formulas for standard errors, bias, acceleration, k and Welch's degrees of freedom, that they never give a NaN, and that no standard error is negative.
+- The digits of t, and that the t interval is the textbook's or Welch's.
 - That the floating-point comparison in the code and the claims puts the limit at exactly 1e-12, at every scale.
 - That a jackknife has an acceleration whenever its replicates vary, or with strata, whenever some stratum's do.
 - Where an end lies between its two replicates, and that it's exactly the replicate at a rank that's a whole number.
@@ -187,7 +226,7 @@ Of all three kinds of interval:
 - Which Problem a design, a bootstrap or a jackknife fails with, the position that it gives, each Problem's sentence, and the defaults.
 - Coverage.
 
-The tests compare with formulas worked by hand, with every possible resample of a short series, with a textbook's example, and with the truth in simulated studies.
+The tests compare with formulas worked by hand, with every possible resample of a short series, with a textbook's example, with values of t that were worked out to 40 digits, and with the truth in simulated studies.
 
 ## Speed
 
