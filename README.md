@@ -171,7 +171,7 @@ Of designs and resamples, without strata:
 - Each pair that's drawn is one of your pairs.
 - A resample of circular or moving blocks is as long as the series, and is made of runs of consecutive records.
 - A resample's units are the generator's next picks, in order, and it takes nothing else from the generator.
-- A design is refused exactly for the causes in the first row above. So a series that's accepted in blocks holds two whole blocks.
+- A design is refused exactly if it has fewer than two units, its two lists differ in size, or a block is empty or more than half of the series.
 
 Of strata:
 
@@ -180,13 +180,15 @@ Of strata:
 - Strata are refused exactly if there are several, and a cluster is in two of them or one is too small.
 - One stratum gives the very same design as no strata.
 
+For disjoint blocks, it's only tested that each stratum is cut into blocks of its own, and that it's refused only for holding fewer than two whole ones.
+
 Of the bootstrap and the jackknife, with or without strata:
 
 - The same records and an equal generator give the same percentile, BC or BCa interval to the last bit, or the same refusal.
 - The bootstrap gives the statistic nothing but your records and such resamples. Its replicates are the statistic of its draws, in order, less any that it skips for not being finite.
 - Whether it succeeds or fails, the bootstrap leaves the generator just after the last resample that it evaluated.
 - Each jackknife replicate is the statistic of your records, in their order, with one unit deleted, and each unit has one.
-- A bootstrap or jackknife that succeeds has evaluated the statistic once per replicate, and once more.
+- A bootstrap or jackknife that succeeds has evaluated the statistic once per replicate, counting any that were skipped, and once more.
 - If the statistic can't fail, they're refused exactly when it gives a value that isn't finite and isn't skipped, or a bootstrap has fewer than two replicates.
 
 Of the bootstrap's three kinds of interval:
@@ -194,7 +196,7 @@ Of the bootstrap's three kinds of interval:
 - The ends are finite and in order, and neither is beyond the replicates. The call never panics.
 - Each end lies between the two sorted replicates on either side of its rank, up to rounding. The rank is (B + 1) p, where B counts the replicates that weren't skipped, and p comes from the confidence or from Efron's formula.
 - An interval is refused exactly for the causes in the table, from `confidence_out_of_range` to `mismatched_jackknife`, and with that cause's Problem. Here `flat_jackknife` means that the jackknife has no acceleration.
-- If all the replicates count as equal, there's no interval. If all the jackknife's do, it has no acceleration, and there's no BCa interval. Nor has it one if each stratum's do.
+- If all the replicates count as equal, there's no interval. If all the jackknife's do, or each stratum's do, there's no acceleration and no BCa interval.
 - In BC and BCa, a tie counts as half below the estimate. Which side of it the tie really falls on makes no difference to the bias correction.
 - BCa refuses a jackknife that divides your records into other units or other strata than the bootstrap did.
 
@@ -202,13 +204,13 @@ Of the t interval:
 
 - Its ends are the estimate minus and plus the standard error times the package's t, for that confidence and the jackknife's degrees of freedom. That this t is Student's is only tested.
 - The ends are finite, which is checked on every call. They're in order, with the estimate between them, given that the standard error isn't negative. The call never panics.
-- It's refused exactly if the confidence is out of range, all the replicates count as equal, there are no degrees of freedom, or an end wouldn't be finite, and with the Problem of the first of those that applies.
-- Without strata, there are always k - 1 degrees of freedom, for the k that the standard error uses. With strata, there are none exactly if all the replicates count as equal, or each stratum's do.
+- It's refused exactly if the confidence is out of range, all the replicates count as equal, there are no degrees of freedom, or an end wouldn't be finite. You get the Problem of the first that applies.
+- Without strata, there are always degrees of freedom. With strata, there are none exactly if all the replicates count as equal, or each stratum's do. How many there are is only tested.
 
 ### Where the proofs stop
 
 - They're checked for the record types in proved.stet, the demo and the benchmark, and for a statistic whose answer depends only on its sample.
-- Apart from the intervals', they're about calls that return. Indexes and sizes elsewhere are checked at run time, as is the unit that you pass to `without`.
+- Only the intervals are proved never to panic. Elsewhere, indexes and sizes are checked at run time, as is the unit that you pass to `without`.
 - They only see the calls of your statistic that go through one small helper. That it calls the statistic just once, and that nothing else calls it, is only tested.
 - They take Stet's own generator, sort and rounding as given. That `rng.below` picks evenly is its promise, and that a seed's results are the same in the next version is only tested.
 - The claims about Efron's formula use the package's normal distribution and the jackknife's acceleration, which are only tested.
@@ -216,7 +218,8 @@ Of the t interval:
 
 ### What's only tested
 
-- The formulas for standard errors, bias, acceleration, k and Welch's degrees of freedom, that they never give a NaN, and that no standard error is negative.
+- The formulas for standard errors, bias, acceleration and degrees of freedom, and that they all use the same k.
+- That those formulas never give a NaN, and that no standard error is negative.
 - The digits of t, and that the t interval is the textbook's or Welch's.
 - That the floating-point comparison in the code and the claims puts the limit at exactly 1e-12, at every scale.
 - That a jackknife has an acceleration whenever its replicates vary, or with strata, whenever some stratum's do.
