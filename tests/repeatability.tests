@@ -1,6 +1,6 @@
 import random
 import resample { Design }
-import ./helpers { plug_in_variance, spatial_scores }
+import ./helpers { fingerprint, plug_in_variance, spatial_scores }
 
 type Scheme = singly | clusters | circular | moving | disjoint
 
@@ -58,4 +58,26 @@ test "a seed's results stay the same from one version to the next" {
       223.31449016406032, 121.20073355981346, 235.24234668477368,
     ],
   ]
+}
+
+// Changes with any bit of a draw, a replicate, a standard error or the t interval.
+fn digest(design: Design<F64>) -> F64 {
+  var rng = random.new(2027)
+  bootstrap = design.bootstrap(plug_in_variance, edit rng, replicates: 500)
+  jackknife = design.jackknife(plug_in_variance)
+  interval = jackknife.t_interval()
+  values = bootstrap.replicates
+    + jackknife.replicates
+    + design.draw(edit rng)
+    + [bootstrap.standard_error, jackknife.standard_error, interval.low, interval.high]
+  fingerprint(values.map(value => Int(value.bits() % 1_000_000_007)))
+}
+
+// These were recorded from the package too.
+test "so do draws, replicates, standard errors and t intervals, with and without strata" {
+  designs = Scheme.all.map(design_for)
+  expect designs.map(design => digest(design))
+    == [829153836.0, 306239880.0, 800290225.0, 543887077.0, 142906364.0]
+  expect designs.map(design => digest(design.within_strata(score => score < 30.0)))
+    == [857985796.0, 252192433.0, 407326202.0, 136582123.0, 804229451.0]
 }
