@@ -20,6 +20,21 @@ test "the ends of a percentile interval are at the ranks (B + 1) p" {
   expect has_ends(bootstrap.percentile_interval(0.9), 50.0, 950.0)
 }
 
+test "an interval contains 0 if the replicate at its end's rank is 0" {
+  var rng = random.new(140)
+  relapses = List.filled(3, 1.0) + List.filled(6, 0.0)
+  interval = resample.singly(relapses).bootstrap(mean, edit rng, 9999).percentile_interval()
+  expect interval.low == 0.0 and interval.high.to_fixed(5) == "0.66667"
+  expect interval.contains(0.0)
+}
+
+test "nor does an end fall just short of the replicate at its rank" {
+  var rng = random.new(5)
+  changes = List.filled(9, 1.0) + List.filled(2, -1.0) + List.filled(19, 0.0)
+  expect resample.singly(changes).bootstrap(mean, edit rng, 999).percentile_interval(0.99)
+    == Interval { low: 0.0, high: 0.5 }
+}
+
 test "an end between two ranks is interpolated" {
   expect has_ends(bootstrap_of(0.0, [80.0, 10.0, 40.0, 20.0]).percentile_interval(0.5), 12.5, 70.0)
 }
