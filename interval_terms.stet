@@ -18,11 +18,11 @@ pub spec fn Bootstrap.has_ends_at(self, interval: Interval, levels: (F64, F64)) 
     or (@is_quantile(interval.low, levels.1) and @is_quantile(interval.high, levels.0))
 }
 
-// The value is between the two sorted replicates whose ranks are on either side of the level's.
+// The value is between the sorted replicates at the level's rank rounded down and rounded up. So at
+// a whole rank, it's exactly that replicate.
 pub spec fn Bootstrap.is_quantile(self, value: F64, level: F64) -> Bool {
-  F64(@replicates.count(replicate => replicate < value)) <= @rank_of(level) + @rounding()
-    and F64(@replicates.count(replicate => replicate <= value))
-      >= @rank_of(level) - 1.0 - @rounding()
+  F64(@replicates.count(replicate => replicate < value)) < @rank_of(level)
+    and @rank_of(level) < F64(@replicates.count(replicate => replicate <= value) + 1)
 }
 
 // The least replicate has rank 1. Skipped resamples have none.

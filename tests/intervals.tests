@@ -35,6 +35,27 @@ test "nor does an end fall just short of the replicate at its rank" {
     == Interval { low: 0.0, high: 0.5 }
 }
 
+test "every kind of interval has exactly the replicate at a whole rank" (seed: u64) {
+  var rng = random.new(seed)
+  half = rng.between(1, 1000)
+  rank = rng.between(1, half)
+  confidence = 1.0 - 2.0 * F64(rank) / F64(2 * half + 1)
+
+  // One of the ends is 0, beside which even the smallest error shows.
+  zero_rank = each(rank, 2 * half + 1 - rank)
+  scale = (1.0 + rng.float()).ldexp(rng.between(-900, 900))
+  replicates = ranks(2 * half).map(own => (own - F64(zero_rank)) * scale)
+  in_order = replicates.sorted()
+  expected = Interval { low: in_order[rank - 1], high: in_order[2 * half - rank] }
+
+  // With no bias and no skew, BC and BCa have the same ranks.
+  bootstrap = bootstrap_of(median(replicates), replicates)
+  jackknife = jackknife_of(bootstrap.estimate, ranks(4))
+  expect bootstrap.percentile_interval(confidence) == expected
+  expect bootstrap.bias_corrected_interval(confidence) == expected
+  expect bootstrap.bca_interval(jackknife, confidence) == expected
+}
+
 test "an end between two ranks is interpolated" {
   expect has_ends(bootstrap_of(0.0, [80.0, 10.0, 40.0, 20.0]).percentile_interval(0.5), 12.5, 70.0)
 }
