@@ -194,7 +194,7 @@ Of the bootstrap and the jackknife, with or without strata:
 Of the bootstrap's three kinds of interval:
 
 - The ends are finite and in order, and neither is beyond the replicates. The call never panics.
-- Each end lies between the two sorted replicates on either side of its rank, up to rounding. The rank is (B + 1) p, where B counts the replicates that weren't skipped, and p comes from the confidence or from Efron's formula.
+- An end whose rank is a whole number is exactly that replicate, and any other lies between the two sorted replicates on either side of its rank. The rank is (B + 1) p, worked out in F64 and rounded to nine decimal places, where B counts the replicates that weren't skipped, and p comes from the confidence or from Efron's formula.
 - An interval is refused exactly for the causes in the table, from `confidence_out_of_range` to `mismatched_jackknife`, and with that cause's Problem. Here `flat_jackknife` means that the jackknife has no acceleration.
 - If all the replicates count as equal, there's no interval. If all the jackknife's do, or each stratum's do, there's no acceleration and no BCa interval.
 - In BC and BCa, a tie counts as half below the estimate. Which side of it the tie really falls on makes no difference to the bias correction.
@@ -223,7 +223,8 @@ Of the t interval:
 - The digits of t, and that the t interval is the textbook's or Welch's.
 - That the floating-point comparison in the code and the claims puts the limit at exactly 1e-12, at every scale.
 - That a jackknife has an acceleration whenever its replicates vary, or with strata, whenever some stratum's do.
-- Where an end lies between its two replicates, and that it's exactly the replicate at a rank that's a whole number.
+- Where an end lies between its two replicates.
+- That a whole rank is still recognized with millions of replicates, where F64's errors can reach its ninth decimal place.
 - That clusters and strata are numbered in the order in which their keys first appear.
 - That BCa accepts the same units from another kind of design, such as blocks of one for single records, and the same strata under other keys.
 - Which Problem a design, a bootstrap or a jackknife fails with, the position that it gives, each Problem's sentence, and the defaults.

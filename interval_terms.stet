@@ -30,9 +30,6 @@ pub spec fn Bootstrap.rank_of(self, level: F64) -> F64 {
   (level * (F64(@replicates.size) + 1.0)).round_to(9)
 }
 
-// How far rounding may move a rank.
-pub spec fn Bootstrap.rounding(self) -> F64 { F64(@replicates.size) * 1e-14 }
-
 // The level's rank isn't beyond the least or the greatest replicate's.
 pub spec fn Bootstrap.reaches(self, level: F64) -> Bool {
   1.0 <= @rank_of(level) <= F64(@replicates.size)

@@ -134,24 +134,24 @@ fn Bootstrap.interval_between(self, low_level: F64, high_level: F64) -> Interval
   claim if succeeds { @encloses(result) }
   claim if succeeds { @has_ends_at(result, (low_level, high_level)) }
 
-  low_position = @position_of(low_level)
-  high_position = @position_of(high_level)
+  low_rank = @rank_for(low_level)
+  high_rank = @rank_for(high_level)
   ascending = Ascending.of(@replicates)
-  low = ascending.at(low_position)
-  high = ascending.at(high_position)
-  proof is_quantile_at(self, ascending.values, low_level, low_position, low)
-  proof is_quantile_at(self, ascending.values, high_level, high_position, high)
+  low = ascending.at(low_rank)
+  high = ascending.at(high_rank)
+  proof is_quantile_at(self, ascending.values, low_level, low_rank, low)
+  proof is_quantile_at(self, ascending.values, high_level, high_rank, high)
 
   // Rounding isn't known to keep the order of two levels that are almost equal.
   if low <= high { Interval { low, high } } else { Interval { low: high, high: low } }
 }
 
-// Returns where a quantile lies among the sorted replicates, from 0 for the least to 1 for the
-// greatest. On average, the kth of B replicates has k / (B + 1) of the distribution below it.
-fn Bootstrap.position_of(self, level: F64) -> F64 fails Problem {
-  claim if succeeds { 0.0 <= result <= 1.0 }
+// Returns where a quantile lies among the sorted replicates, from 1 for the least. On average, the
+// kth of B replicates has k / (B + 1) of the distribution below it.
+fn Bootstrap.rank_for(self, level: F64) -> F64 fails Problem {
+  claim if succeeds { 1.0 <= result <= F64(@replicates.size) }
   claim if succeeds {
-    (result * F64(@replicates.size - 1) + 1.0 - @rank_of(level)).abs() <= @rounding() / 2.0
+    result == @rank_of(level) or result == @rank_of(level).round()
   }
 
   claim succeeds == @reaches(level)
@@ -159,13 +159,13 @@ fn Bootstrap.position_of(self, level: F64) -> F64 fails Problem {
 
   count = F64(@replicates.size)
 
-  // Rounding keeps a rank that's meant to be 1, as for 90% of 19 replicates, from falling short.
+  // Rounding keeps a rank that's meant to be whole, as for 90% of 19 replicates, from missing.
   rank = (level * (count + 1.0)).round_to(9)
 
   // The most extreme replicate can't stand in for one beyond it: the interval would be too short.
   if not (1.0 <= rank <= count) { fail :too_few_replicates }
-  prove count - 1.0 >= 0.5
-  prove 0.0 <= rank - 1.0
-  prove rank - 1.0 <= count - 1.0
-  (rank - 1.0) / (count - 1.0)
+  proof rounding_never_crosses(rank, @replicates.size)
+
+  // Past a million replicates, the error in a level's last digit can reach the rank's ninth place.
+  if (rank - rank.round()).abs() < count * 1e-15 { rank.round() } else { rank }
 }

@@ -75,32 +75,35 @@ internal proof fn layout_decides_units(a: Design<Int>, b: Design<Int>) {
   }
 }
 
-// Restates what `Ascending.at` claims of sorted values and a position, for replicates and a level.
-proof fn is_quantile_at(
-  bootstrap: Bootstrap,
-  ascending: [F64],
-  level: F64,
-  position: F64,
-  value: F64,
-) {
-  spec size = bootstrap.replicates.size
-  spec rank = position * F64(size - 1) + 1.0
-
-  require is_permutation(ascending, bootstrap.replicates),
-    0.0 <= position <= 1.0,
-    bootstrap.reaches(level)
-  require (rank - bootstrap.rank_of(level)).abs() <= bootstrap.rounding() / 2.0
-  require F64(ascending.count(x => x < value)) <= rank + F64(size) * 1e-15
-  require F64(ascending.count(x => x <= value)) >= rank - 1.0 - F64(size) * 1e-15
+// Restates what `Ascending.at` claims of sorted values and a rank, for replicates and a level.
+proof fn is_quantile_at(bootstrap: Bootstrap, ascending: [F64], level: F64, rank: F64, value: F64) {
+  require is_permutation(ascending, bootstrap.replicates), bootstrap.reaches(level)
+  require rank == bootstrap.rank_of(level) or rank == bootstrap.rank_of(level).round()
+  require F64(ascending.count(x => x < value)) < rank
+  require rank < F64(ascending.count(x => x <= value) + 1)
 
   claim bootstrap.is_quantile(value, level)
 
   prove ascending.count(x => x < value) == bootstrap.replicates.count(x => x < value)
   prove ascending.count(x => x <= value) == bootstrap.replicates.count(x => x <= value)
-  prove 0.0 <= rank <= F64(size) * 1.001
-  prove -1.0 <= bootstrap.rank_of(level) <= 1e18
-  prove rank + F64(size) * 1e-15 <= bootstrap.rank_of(level) + bootstrap.rounding()
-  prove rank - 1.0 - F64(size) * 1e-15 >= bootstrap.rank_of(level) - 1.0 - bootstrap.rounding()
+
+  rounding_never_crosses(bootstrap.rank_of(level), ascending.count(x => x < value))
+  rounding_never_crosses(bootstrap.rank_of(level), ascending.count(x => x <= value) + 1)
+}
+
+// Rounding a rank never takes it past a whole number.
+proof fn rounding_never_crosses(rank: F64, whole: Int) {
+  require 1.0 <= rank <= F64(1 << 49), 0 <= whole <= 1 << 49
+
+  claim if rank <= F64(whole) { rank.round() <= F64(whole) }
+  claim if rank >= F64(whole) { rank.round() >= F64(whole) }
+
+  if rank <= F64(whole) {
+    nearest = rank.round().to_int_clamped()
+    prove rank.round() <= F64(whole) + 0.75
+    prove F64(nearest) == rank.round()
+    prove nearest <= whole
+  }
 }
 
 // Moving any ties to the other side of the estimate, or onto it, leaves the bias correction alone.

@@ -1,5 +1,5 @@
-// Quantiles of finite numbers. They're those of `sorted.quantiles`, which has no claims about its
-// values, and so would leave nothing to prove about an interval's ends.
+// Quantiles of finite numbers, by rank. `sorted.quantiles` interpolates in the same way, but has no
+// claims about its values, and takes a position from 0 to 1, which can't name every rank exactly.
 
 import sorted/numbers
 
@@ -18,36 +18,33 @@ pub fn Ascending.of(values: [F64]) -> Ascending {
   Ascending { values: in_order }
 }
 
-// Returns the value at a position from 0 for the least to 1 for the greatest.
-pub fn Ascending.at(self, position: F64) -> F64 {
-  require 0.0 <= position <= 1.0
+// Returns the value at a rank, which is 1 for the least. Between whole ranks, it's interpolated.
+pub fn Ascending.at(self, rank: F64) -> F64 {
+  require 1.0 <= rank <= F64(@values.size)
   claim @values[0] <= result <= @values[@values.size - 1]
+  claim F64(@values.count(value => value < result)) < rank
+  claim rank < F64(@values.count(value => value <= result) + 1)
 
-  // At most `rank` values are below the result, and at least `rank - 1` aren't above it.
-  spec rank = position * F64(@values.size - 1) + 1.0
-  spec rounding = F64(@values.size) * 1e-15
-  claim F64(@values.count(value => value < result)) <= rank + rounding
-  claim F64(@values.count(value => value <= result)) >= rank - 1.0 - rounding
+  whole = rank.to_int() else panic("a rank is at most the number of values")
+  if rank == F64(whole) {
+    prove @values.count(value => value < @values[whole - 1]) < whole
+    prove @values.count(value => value <= @values[whole - 1]) >= whole
+    return @values[whole - 1]
+  }
 
-  last = @values.size - 1
-  index = position * F64(last)
-  below = index.to_int_clamped(0, last - 1)
-  prove F64(below) <= index
-  prove index <= F64(below) + 1.0 + F64(@values.size) * 5e-16
-  quantile = between(@values[below], @values[below + 1], index - F64(below))
-  prove @values.count(value => value < quantile) <= below + 1
-  prove @values.count(value => value <= quantile) >= below + 1
+  quantile = between(@values[whole - 1], @values[whole], rank - rank.floor())
+  prove @values.count(value => value < quantile) <= whole
+  prove @values.count(value => value <= quantile) >= whole
   quantile
 }
 
-// Measures from the nearer end, so that a weight of 0 or 1 gives that end exactly.
-// The weight is at most 1, apart from rounding.
+// Measures from the nearer end, which loses fewer digits.
 fn between(low: F64, high: F64, weight: F64) -> F64 {
-  require low.is_finite(), high.is_finite(), low <= high, 0.0 <= weight <= 2.0
+  require low.is_finite(), high.is_finite(), low <= high, 0.0 <= weight <= 1.0
   claim low <= result <= high
 
   // Adding nothing would still turn -0.0 into 0.0.
-  if weight == 0.0 or low == high { return low }
+  if low == high { return low }
 
   gap = high - low
   value = if not gap.is_finite() {

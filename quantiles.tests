@@ -1,9 +1,16 @@
 import random
 import sorted
 
+// `sorted.quantiles` only gets the rank's neighbors, since among more values its position would be
+// rounded.
 fn agrees_with_sorted(values: [F64], position: F64) -> Bool {
-  sorted.quantiles(values, [position]) is some([expected])
-    and Ascending.of(values).at(position) == expected
+  rank = 1.0 + position * F64(values.size - 1)
+  in_order = values.sorted()
+  neighbors = [rank.floor(), rank.ceil()].map(
+    whole => in_order[(whole.to_int() else panic("a rank is finite")) - 1]
+  )
+  sorted.quantiles(neighbors, [rank - rank.floor()]) is some([expected])
+    and Ascending.of(values).at(rank) == expected
 }
 
 test "quantiles are exactly those of `sorted.quantiles`" (seed: u64) {
@@ -25,7 +32,7 @@ test "they agree at the extremes of the floats too" (step: u8) {
 }
 
 test "a zero keeps its sign" {
-  position = each(0.0, 0.25, 0.5, 0.75, 1.0)
-  expect Ascending.of([-0.0, -0.0]).at(position).bits() == (-0.0).bits()
-  expect Ascending.of([-1.0, -0.0, 1.0]).at(0.5).bits() == (-0.0).bits()
+  rank = each(1.0, 1.25, 1.5, 1.75, 2.0)
+  expect Ascending.of([-0.0, -0.0]).at(rank).bits() == (-0.0).bits()
+  expect Ascending.of([-1.0, -0.0, 1.0]).at(2.0).bits() == (-0.0).bits()
 }

@@ -16,8 +16,8 @@ fn has_ends(interval: Interval, low: F64, high: F64) -> Bool {
 
 test "the ends of a percentile interval are at the ranks (B + 1) p" {
   bootstrap = bootstrap_of(500.0, ranks(999))
-  expect has_ends(bootstrap.percentile_interval(), 25.0, 975.0)
-  expect has_ends(bootstrap.percentile_interval(0.9), 50.0, 950.0)
+  expect bootstrap.percentile_interval() == Interval { low: 25.0, high: 975.0 }
+  expect bootstrap.percentile_interval(0.9) == Interval { low: 50.0, high: 950.0 }
 }
 
 test "an interval contains 0 if the replicate at its end's rank is 0" {
