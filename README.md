@@ -42,6 +42,32 @@ A design says which records make one *unit*, to be drawn or left out together.
 | Come in groups | `by_cluster(records, key)` | All the records with one key |
 | Are a series, and neighbors are alike | `in_blocks(series, length)` | `length` consecutive records |
 
+**With clusters, don't group by the cluster's key in your statistic.** A resample can hold a hospital twice, and a statistic that groups patients by hospital, such as the mean of the hospitals' means, takes the two for one. Its bootstrap error and intervals are then too small. The package can't see how you group, so nothing is refused. Make each hospital one record instead:
+
+```stet
+import random
+import stats/resample
+
+data Hospital { outcomes: List<F64> }
+
+fn mean(values: [F64]) -> F64 { values.sum() / F64(values.size) }
+
+fn mean_of_means(hospitals: [Hospital]) -> F64 {
+  mean(hospitals.map(hospital => mean(hospital.outcomes)))
+}
+
+fn main() {
+  // These are made up: 20 hospitals, with ten outcomes each.
+  hospitals = List.filled_by(20, i => Hospital { outcomes: List.filled(10, F64(i)) })
+
+  var rng = random.new(2027)
+  bootstrap = resample.singly(hospitals).bootstrap(mean_of_means, edit rng)
+
+  // With `by_cluster` and a statistic that groups the patients, this would be 1.01.
+  Console.print("standard error {bootstrap.standard_error.to_fixed(2)}")  // 1.30
+}
+```
+
 Blocks are `:circular` unless you pass another kind: one starts at each record, and may wrap around to the first. `:moving` blocks start only where they fit. With both, a resample's last block is cut short to keep the series' size. `:disjoint` blocks don't overlap, and are treated as clusters, so a short last one makes the size vary. A block of any kind may hold at most half of the series.
 
 Records near the ends are in fewer `:moving` blocks, and that shows up as `bias`, even for a mean. So use circular blocks if you want `bias`, BC or BCa.

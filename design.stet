@@ -53,6 +53,9 @@ pub fn in_pairs<A: Copy, B: Copy>(first: [A], second: [B]) -> Design<(A, B)> fai
 // For records that resemble the others in their group, such as patients in one hospital. Records
 // with equal keys make one unit, and needn't be next to each other. A resample has as many clusters
 // as the original, so its size varies if theirs do.
+//
+// A statistic that groups by this key takes a cluster that's drawn twice for one, and gets too
+// small a bootstrap error. For such a statistic, make each group one record, and use `singly`.
 pub fn by_cluster<T: Copy, K: Key + Copy>(records: [T], key: fn(T) -> K) -> Design<T>
     fails Problem {
   claim succeeds == any record in records { key(record) != key(records[0]) }

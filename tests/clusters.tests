@@ -73,3 +73,23 @@ test "fewer than two clusters are refused, however many records there are" {
   expect resample.by_cluster(numbered(50), _ => "one hospital") fails :too_few_units(1)
   expect resample.by_cluster(numbered(0), id => id) fails :too_few_units(0)
 }
+
+test "a statistic that groups by hospital only gets the right error if each is one record" {
+  // A patient's outcome is also the number of their hospital.
+  by_hospital = resample.by_cluster(List.filled_by(200, i => i % 20), hospital => hospital)
+  expect bootstrap_error(by_hospital, sample => mean(sample.map(outcome => F64(outcome))))
+    == "1.29940"
+  expect bootstrap_error(
+    by_hospital,
+    sample => mean(Set.of(sample).keys().map(outcome => F64(outcome))),
+  ) == "1.01172"
+
+  hospitals = resample.singly(List.filled_by(20, hospital => List.filled(10, F64(hospital))))
+  expect bootstrap_error(hospitals, sample => mean(sample.map(outcomes => mean(outcomes))))
+    == "1.29940"
+}
+
+fn bootstrap_error<T: Copy>(design: resample.Design<T>, statistic: fn([T]) -> F64) -> Text {
+  var rng = random.new(2027)
+  design.bootstrap(statistic, edit rng).standard_error.to_fixed(5)
+}
