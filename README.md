@@ -113,12 +113,12 @@ One stratum is the same as none. A second `within_strata` replaces the first, so
 
 There are two limits:
 
-- Few units in a stratum make the bootstrap's intervals too narrow. With five hospitals in each arm, 95% intervals held the truth in 89% of simulated trials. Use the jackknife's t interval there.
+- Few units in a stratum make the bootstrap's intervals too narrow. With five hospitals in each arm, 95% intervals held the truth in 89% of simulated trials. Use the jackknife's t interval there, but only if your statistic [gives each stratum a fixed weight](#give-small-strata-fixed-weights).
 - The jackknife assumes that your statistic gives each stratum a fixed weight, as a difference of means does. If it pools small strata, as a mean of all the records does, the jackknife's standard error is too small.
 
 ## With few units, use the t interval
 
-With few units, the bootstrap's intervals are too narrow. In 1,000 simulated studies of five hospitals, the 95% percentile interval for a mean held the truth in 84%, and the jackknife's t interval in 94%. It works in every design, with or without strata, and needs no bootstrap or random numbers.
+With few units, the bootstrap's intervals are too narrow. In 1,000 simulated studies of five hospitals, the 95% percentile interval for a mean held the truth in 84%, and the jackknife's t interval in 94%. It needs no bootstrap or random numbers. It works in every design, but with small strata, your statistic has to [give each stratum a fixed weight](#give-small-strata-fixed-weights).
 
 ```stet
 import stats/resample
@@ -145,6 +145,50 @@ There are two limits:
 - It's symmetric, so it ignores skew, and can include impossible values, such as a negative variance.
 - It's only as good as the jackknife's standard error. That's unreliable for a median, and too small for a statistic that pools small strata.
 
+### Give small strata fixed weights
+
+In the mean of all the records, a stratum loses weight when one of its units is left out. With 20 strata of two records, that mean's 95% t interval held the truth in 76% of simulated studies, which is worse than the percentile interval's 83%. With fixed weights, the t interval held it in 97%.
+
+So weight each stratum's mean by its share of the original records, and not of the sample. The estimate is the same.
+
+```stet
+import stats/resample
+
+data Patient { ward: Int, days: F64 }
+
+fn mean_stay(patients: [Patient], ward: Int) -> F64 {
+  own = patients.filter(patient => patient.ward == ward)
+  own.sum(patient => patient.days) / F64(own.size)
+}
+
+fn overall_mean(patients: [Patient], shares: Map<Int, F64>) -> F64 {
+  shares.map((ward, share) => share * mean_stay(patients, ward)).sum()
+}
+
+fn main() {
+  patients = [
+    Patient { ward: 1, days: 1.0 },
+    Patient { ward: 1, days: 3.0 },
+    Patient { ward: 2, days: 11.0 },
+    Patient { ward: 2, days: 13.0 },
+  ]
+
+  // The shares are worked out once, outside the statistic.
+  var shares = Map<Int, F64>()
+  for patient in patients { shares.get_or_insert(patient.ward, 0.0) += 1.0 / F64(patients.size) }
+
+  design = resample.singly(patients).within_strata(patient => patient.ward)
+  jackknife = design.jackknife(sample => overall_mean(sample, shares))
+  interval = jackknife.t_interval(0.95)
+
+  Console.print("mean {jackknife.estimate}")  // 7
+
+  // For the mean of all the records, this would be 0.47.
+  Console.print("standard error {jackknife.standard_error.to_fixed(2)}")  // 0.71
+  Console.print("from {interval.low.to_fixed(2)} to {interval.high.to_fixed(2)}")  // 3.96 to 10.04
+}
+```
+
 ## Get results
 
 | Call | Evaluates the statistic | Gives |
@@ -154,7 +198,7 @@ There are two limits:
 | `bootstrap.percentile_interval(0.95)` | Never | `low` and `high` |
 | `bootstrap.bias_corrected_interval(0.95)` | Never | Efron's BC interval |
 | `bootstrap.bca_interval(jackknife, 0.95)` | Never | Efron's BCa interval, which corrects for skew too |
-| `jackknife.t_interval(0.95)` | Never | The t interval, for few units |
+| `jackknife.t_interval(0.95)` | Never | The t interval, for few units. Small strata need fixed weights |
 | `design.draw(edit rng)`, `design.without(unit)` | Never | One sample, for a loop of your own |
 
 The numbers shown are the defaults. Records are copied into each sample, so if yours are large or can't be copied, resample their positions.

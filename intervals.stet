@@ -58,8 +58,9 @@ pub fn Bootstrap.bca_interval(self, jackknife: Jackknife, confidence: F64 = 0.95
 }
 
 // Returns the estimate minus and plus Student's t times the standard error, with no bias
-// subtracted. Where units are few, it holds the truth more often than a bootstrap's intervals do.
-// It's symmetric, so it ignores skew and can include impossible values.
+// subtracted. Where units are few, it holds the truth more often than a bootstrap's intervals do,
+// provided that the statistic gives any small strata fixed weights. It's symmetric, so it ignores
+// skew and can include impossible values.
 pub fn Jackknife.t_interval(self, confidence: F64 = 0.95) -> Interval fails Problem {
   claim never panics
   claim if succeeds { result.low.is_finite() and result.high.is_finite() }

@@ -10,7 +10,8 @@
 //     bootstrap = design.bootstrap(mean_stay, edit rng)
 //     interval = bootstrap.bca_interval(design.jackknife(mean_stay), 0.95)
 //
-// If the units are few, use `design.jackknife(mean_stay).t_interval(0.95)` instead.
+// If the units are few, use `design.jackknife(mean_stay).t_interval(0.95)` instead. With small
+// strata, that needs a statistic that gives each stratum a fixed weight.
 //
 // Coverage is approximate, and the jackknife is unreliable for a median or any other statistic that
 // isn't smooth.

@@ -111,17 +111,34 @@ test "with five units in each stratum, 95% t intervals hold the truth about 95% 
   expect 930 <= hits <= 975
 }
 
+// A record is its stratum and its value.
+fn pooled_mean(records: [(Int, F64)]) -> F64 { mean(records.map(((_, value)) => value)) }
+
+fn mean_of_strata(records: [(Int, F64)]) -> F64 {
+  mean(records.chunks_by(((stratum, _)) => stratum).map(own => pooled_mean(own)))
+}
+
 // In strata of two, leaving a record out takes away half as much weight as the formula supposes.
 test "the jackknife's error is too small for a statistic that pools small strata" {
   records = List.filled_by(200, at => (at / 2, F64(at % 2)))
   design = resample.singly(records).within_strata(((stratum, _)) => stratum)
-  pooled = design.jackknife(sample => mean(sample.map(((_, value)) => value)))
-  weighted = design.jackknife(sample => {
-    mean(
-      sample.chunks_by(((stratum, _)) => stratum).map(own => mean(own.map(((_, value)) => value)))
-    )
-  })
+  expect design.jackknife(mean_of_strata).standard_error.is_near(0.05, 1e-12)
+  expect design.jackknife(pooled_mean).standard_error.is_near(0.05 * 100.0 / 199.0, 1e-12)
+}
 
-  expect weighted.standard_error.is_near(0.05, 1e-12)
-  expect pooled.standard_error.is_near(0.05 * 100.0 / 199.0, 1e-12)
+test "in 20 strata of two, a t interval only beats the percentile interval with fixed weights" {
+  var rng = random.new(1), pooled_hits = 0, percentile_hits = 0, weighted_hits = 0
+  for _ in 0..1000 {
+    records = List.filled_by(40, at => (at / 2, rng.normal()))
+    design = resample.singly(records).within_strata(((stratum, _)) => stratum)
+    bootstrap = design.bootstrap(pooled_mean, edit rng, replicates: 199)
+    percentile_hits += Int(bootstrap.percentile_interval().contains(0.0))
+    pooled_hits += Int(design.jackknife(pooled_mean).t_interval().contains(0.0))
+    weighted_hits += Int(design.jackknife(mean_of_strata).t_interval().contains(0.0))
+  }
+
+  // By chance alone, these vary by about 14, 12 and 7.
+  expect 725 <= pooled_hits <= 795
+  expect 800 <= percentile_hits <= 860
+  expect 930 <= weighted_hits <= 985
 }

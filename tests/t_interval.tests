@@ -1,6 +1,6 @@
 // The jackknife's t interval.
 import resample { BlockKind, Interval, Jackknife }
-import ./helpers { Script, difference, mean, numbered, plug_in_variance }
+import ./helpers { Script, difference, mean, numbered, plug_in_variance, split_means }
 import ./scripted { jackknife_of }
 
 const five = [2.0, 4.0, 4.0, 5.0, 10.0]
@@ -74,6 +74,19 @@ test "two strata of single records get Welch's interval" {
     resample.singly(outcomes).within_strata(outcome => outcome.is_in_b).jackknife(b_less_a)
   expect degrees(jackknife, 5) == "17.77647"
   expect ends(jackknife.t_interval(), 5) == "-0.20548 to 3.36548"
+}
+
+test "an overall mean of small strata gets the textbook's error once their weights are fixed" {
+  design = resample.singly([1.0, 3.0, 11.0, 13.0]).within_strata(record => record < 10.0)
+  expect design.jackknife(mean).standard_error.to_fixed(5) == "0.47140"
+
+  weighted = design.jackknife(sample => {
+    (first, second) = split_means(sample, 10.0)
+    0.5 * first + 0.5 * second
+  })
+
+  expect weighted.estimate == 7.0 and weighted.standard_error.to_fixed(5) == "0.70711"
+  expect ends(weighted.t_interval(), 5) == "3.95757 to 10.04243"
 }
 
 test "hospitals, with and without strata" {
