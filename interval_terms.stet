@@ -42,6 +42,13 @@ pub spec fn vary(values: [F64]) -> Bool {
     and not count_as_equal(least, greatest)
 }
 
+// All the replicates are on one side of the estimate, and none counts as equal to it.
+pub spec fn Bootstrap.is_one_sided(self) -> Bool {
+  (every replicate in @replicates { not count_as_equal(replicate, @estimate) })
+    and ((every replicate in @replicates { replicate < @estimate })
+      or (every replicate in @replicates { replicate > @estimate }))
+}
+
 // The levels of a percentile interval's ends, or why it has none.
 pub spec fn Bootstrap.percentile_levels(self, confidence: F64) -> (F64, F64) fails Problem {
   if not (0.0 < confidence < 1.0) { fail :confidence_out_of_range }
@@ -49,6 +56,7 @@ pub spec fn Bootstrap.percentile_levels(self, confidence: F64) -> (F64, F64) fai
 
   tail = (1.0 - confidence) / 2.0
   if not (@reaches(tail) and @reaches(1.0 - tail)) { fail :too_few_replicates }
+  if @is_one_sided() { fail :one_sided }
   (tail, 1.0 - tail)
 }
 
@@ -67,7 +75,7 @@ pub spec fn Bootstrap.efron_levels(self, confidence: F64, acceleration: F64) -> 
     fails Problem {
   if not (0.0 < confidence < 1.0) { fail :confidence_out_of_range }
   if not vary(@replicates) { fail :no_variation }
-  if not (0.0 < @share_below() < 1.0) { fail :one_sided }
+  if @is_one_sided() { fail :one_sided }
 
   z = normal.quantile((1.0 - confidence) / 2.0)
   z0 = normal.quantile(@share_below())

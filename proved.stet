@@ -133,6 +133,13 @@ pub fn interval_by(
   claim if succeeds { really_differ(bootstrap.replicates) }
   claim if succeeds and method == :bca { really_differ(jackknife.replicates) }
 
+  // Nor does one come from replicates that are all really above the estimate, or all really below.
+  spec estimate = bootstrap.estimate
+  claim if succeeds {
+    (any value in bootstrap.replicates { value <= estimate or are_alike(value, estimate) })
+      and (any value in bootstrap.replicates { value >= estimate or are_alike(value, estimate) })
+  }
+
   match method {
     :percentile => bootstrap.percentile_interval(confidence)
     :bias_corrected => bootstrap.bias_corrected_interval(confidence)
@@ -160,9 +167,11 @@ pub fn t_interval_of(
 
 spec fn really_differ(values: [F64]) -> Bool {
   any a in values {
-    any b in values { not ((a - b).abs() * 1e12 <= max(a.abs(), b.abs())) }
+    any b in values { not are_alike(a, b) }
   }
 }
+
+spec fn are_alike(a: F64, b: F64) -> Bool { (a - b).abs() * 1e12 <= max(a.abs(), b.abs()) }
 
 pub data Study {
   records: List<Int>,
