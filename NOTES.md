@@ -16,12 +16,15 @@
 13. A t interval takes no random numbers, and no further evaluation of my statistic.
 14. For the mean of single records, it's the textbook's t interval, up to rounding. For a difference of means between two strata of single records, it's Welch's.
 15. A bootstrap interval's end whose rank is a whole number, to nine decimal places, is exactly that replicate.
+16. If all my replicates are on one side of my estimate, and none counts as equal to it, I get no bootstrap interval of any kind.
+17. From one version to the next, every draw, replicate, standard error and t interval stays the same, to the last bit.
 
 ## Other rules
 - Clusters and strata are numbered in the order in which their keys first appear. Circular and moving blocks are numbered by where they start. Units are numbered stratum by stratum.
 - A resample takes one `rng.below(design.unit_count())` for each unit in it, in order. With strata, it takes what a resample of each stratum alone would, one stratum after another. A bootstrap leaves the generator after its last draw, even if it fails. A skipped resample isn't drawn again.
 - Of B sorted replicates, quantile p is at rank (B + 1) p, with linear interpolation. The rank is rounded to nine decimal places, and one from 1 to B counts as whole if it's within 1e-15 B of a whole number. Skipped resamples count neither in B nor in a bias correction. So a 95% percentile interval needs 39 replicates, and a corrected one usually needs many more.
-- In a bias correction, a replicate that counts as equal to the estimate counts as half below it, for `one_sided` too.
+- In a bias correction, a replicate that counts as equal to the estimate counts as half below it.
+- A percentile interval is refused for its confidence first, then for `no_variation`, then for `too_few_replicates`, and last for `one_sided`. BC and BCa give `one_sided` before `too_few_replicates`.
 - The bootstrap's standard error divides by B - 1.
 - The jackknife's variance is k - 1 times its replicates' mean squared deviation, and its bias is k - 1 times their mean excess over the estimate. k is the number of units, or for circular and moving blocks, the series' size over the block's length. Clusters count equally, whatever their size.
 - With strata, each has the k that it would have alone, and v and t are the mean square and the mean cube of its replicates' deviations from their own mean. Sums are over strata.

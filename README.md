@@ -203,11 +203,13 @@ fn main() {
 
 The numbers shown are the defaults. Records are copied into each sample, so if yours are large or can't be copied, resample their positions.
 
+Resampling moves records. So a statistic that picks them by position, such as the mean of the last 50, can get a wrong interval, and that isn't always refused. `one_sided` only catches it if every replicate is on one side of the estimate. Pick records by a field of their own instead.
+
 Coverage is approximate. The bootstrap's intervals tend to be too narrow if there are few units, and any interval does if blocks are shorter than the correlation lasts or are much of the series. The jackknife, and so BCa and the t interval, is unreliable for a statistic that isn't smooth, such as a median. An interval can have no width even though the replicates vary: if nearly every resample of some ratings has the median 3, it runs from 3 to 3.
 
 ## Values that count as equal
 
-Two values of a statistic count as equal if they differ by at most 1e-12 times the larger of their two absolute values. In BC and BCa, a replicate that counts as equal to the estimate is a tie. Replicates that all count as equal give no interval, and a jackknife's give no acceleration. With strata, there's no acceleration and no t interval if each stratum's count as equal among themselves. Nothing is rounded, and you can't change the limit.
+Two values of a statistic count as equal if they differ by at most 1e-12 times the larger of their two absolute values. A bootstrap's replicate that counts as equal to the estimate is a tie. Replicates that all count as equal give no interval, and a jackknife's give no acceleration. With strata, there's no acceleration and no t interval if each stratum's count as equal among themselves. Nothing is rounded, and you can't change the limit.
 
 No rule can always tell rounding from real variation:
 
@@ -227,7 +229,7 @@ A call fails with a `resample.Problem`, which prints as a sentence. A statistic'
 | `confidence_out_of_range` | It isn't strictly between 0 and 1 |
 | `too_few_replicates` | There are fewer than two, or an interval's end would lie beyond the most extreme one |
 | `no_variation` | The least and the greatest replicate count as equal. There's a standard error, but no interval |
-| `one_sided` | All the replicates are on one side of the estimate, and none ties with it, so BC and BCa have no answer |
+| `one_sided` | All the replicates are on one side of the estimate, and none ties with it, so there's no percentile, BC or BCa interval. There's still a standard error, a bias and the replicates. A percentile interval gives its other problems first |
 | `flat_jackknife` | The jackknife's least and greatest replicates count as equal, or each stratum's do, so it has no `acceleration` for BCa. A t interval gives this if each stratum's count as equal, but not all the replicates do |
 | `too_skewed` | BCa's formula has no answer, though the other intervals may |
 | `mismatched_jackknife` | The jackknife has another estimate than the bootstrap, or its design has other units or strata |
@@ -267,6 +269,7 @@ Of the bootstrap's three kinds of interval:
 - An end whose rank is a whole number is exactly that replicate, and any other lies between the two sorted replicates on either side of its rank. The rank is (B + 1) p, worked out in F64 and rounded to nine decimal places, where B counts the replicates that weren't skipped, and p comes from the confidence or from Efron's formula.
 - An interval is refused exactly for the causes in the table, from `confidence_out_of_range` to `mismatched_jackknife`, and with that cause's Problem. Here `flat_jackknife` means that the jackknife has no acceleration.
 - If all the replicates count as equal, there's no interval. If all the jackknife's do, or each stratum's do, there's no acceleration and no BCa interval.
+- If all the replicates are on one side of the estimate, and none counts as equal to it, there's no interval.
 - In BC and BCa, a tie counts as half below the estimate. Which side of it the tie really falls on makes no difference to the bias correction.
 - BCa refuses a jackknife that divides your records into other units or other strata than the bootstrap did.
 

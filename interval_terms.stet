@@ -104,6 +104,8 @@ pub spec fn Jackknife.t_ends(self, confidence: F64) -> (F64, F64) fails Problem 
 
 // The share of the replicates that are below the estimate, with half of those that tie with it.
 pub spec fn Bootstrap.share_below(self) -> F64 {
+  claim if not @is_one_sided() { 0.0 < result < 1.0 } by { share_is_inside(self) }
+
   below = F64(@replicates.count(replicate => is_clearly_below(replicate, @estimate)))
   tied = F64(@replicates.count(replicate => count_as_equal(replicate, @estimate)))
   (below + tied / 2.0) / F64(@replicates.size)

@@ -20,7 +20,11 @@ pub fn Bootstrap.percentile_interval(self, confidence: F64 = 0.95) -> Interval f
 
   tail = tail_probability(confidence)
   check_variation(@replicates)
-  @interval_between(tail, 1.0 - tail)
+  interval = @interval_between(tail, 1.0 - tail)
+
+  // This comes last, since too few replicates may all be on one side just by chance.
+  @check_sides()
+  interval
 }
 
 // Returns Efron's BC interval, which moves the percentile interval's ends to allow for replicates
@@ -109,10 +113,11 @@ fn corrected_level(z: F64, z0: F64, acceleration: F64) -> F64 fails Problem {
 // Returns Efron's z0, the normal quantile of the share of replicates that are below the estimate.
 // A tie counts as half, or a statistic with few possible values would seem biased.
 fn Bootstrap.median_bias(self) -> F64 fails Problem {
+  @check_sides()
   below = F64(@replicates.count(value => value < @estimate and not ties.is_tie(value, @estimate)))
   tied = F64(@replicates.count(value => ties.is_tie(value, @estimate)))
   share = (below + tied / 2.0) / F64(@replicates.size)
-  if not (0.0 < share < 1.0) { fail :one_sided }
+  prove identical(share, @share_below())
   normal.quantile(share)
 }
 
@@ -127,6 +132,18 @@ fn tail_probability(confidence: F64) -> F64 fails Problem {
 // rounding.
 fn check_variation(replicates: [F64]) fails Problem {
   if ties.are_all_tied(replicates) { fail :no_variation }
+}
+
+// If no replicate reaches the estimate, then resampling itself has moved the statistic, and any
+// interval would leave the estimate out.
+fn Bootstrap.check_sides(self) fails Problem {
+  claim fails == @is_one_sided()
+  claim if fails { fails :one_sided }
+
+  has_below = @replicates.any(value => value < @estimate)
+  has_above = @replicates.any(value => value > @estimate)
+  if has_below and has_above { return }
+  if not @replicates.any(value => ties.is_tie(value, @estimate)) { fail :one_sided }
 }
 
 fn Bootstrap.interval_between(self, low_level: F64, high_level: F64) -> Interval fails Problem {

@@ -106,6 +106,34 @@ proof fn rounding_never_crosses(rank: F64, whole: Int) {
   }
 }
 
+// Replicates that aren't one-sided have some share on each side of the estimate.
+proof fn share_is_inside(bootstrap: Bootstrap) {
+  spec size = bootstrap.replicates.size
+  spec below = bootstrap.replicates.count(value => is_clearly_below(value, bootstrap.estimate))
+  spec tied = bootstrap.replicates.count(value => count_as_equal(value, bootstrap.estimate))
+
+  claim if not bootstrap.is_one_sided() { 0.0 < (F64(below) + F64(tied) / 2.0) / F64(size) < 1.0 }
+
+  if not bootstrap.is_one_sided() {
+    each_counts_once(bootstrap.replicates, bootstrap.estimate)
+    prove every value in bootstrap.replicates {
+      if value == bootstrap.estimate { count_as_equal(value, bootstrap.estimate) }
+    }
+
+    prove below < size
+    prove 1 <= below + tied <= size
+    half_a_count_shows(below, tied, size)
+  }
+}
+
+proof fn half_a_count_shows(below: Int, tied: Int, size: Int) {
+  require 0 <= below < size <= 1 << 48, 0 <= tied, 1 <= below + tied <= size
+  claim 0.0 < (F64(below) + F64(tied) / 2.0) / F64(size) < 1.0
+
+  prove 1 <= 2 * below + tied <= 2 * size - 1
+  prove 0.25 <= F64(below) + F64(tied) / 2.0 <= F64(size) - 0.25
+}
+
 // Moving any ties to the other side of the estimate, or onto it, leaves the bias correction alone.
 internal proof fn ties_take_no_side(a: Bootstrap, b: Bootstrap) {
   require identical(a.estimate, b.estimate), a.replicates.size == b.replicates.size

@@ -56,8 +56,8 @@ pub type Problem =
   | confidence_out_of_range
   // All the replicates count as equal, so they say nothing about how wide an interval should be.
   | no_variation
-  // All the replicates are on one side of the estimate, and none ties with it, so the bias
-  // correction would be infinite.
+  // All the replicates are on one side of the estimate, and none ties with it, so a percentile
+  // interval would leave the estimate out, and a bias correction would be infinite.
   | one_sided
   // The jackknife that was given for a BCa interval is of another statistic or design.
   | mismatched_jackknife

@@ -57,7 +57,7 @@ test "every kind of interval has exactly the replicate at a whole rank" (seed: u
 }
 
 test "an end between two ranks is interpolated" {
-  expect has_ends(bootstrap_of(0.0, [80.0, 10.0, 40.0, 20.0]).percentile_interval(0.5), 12.5, 70.0)
+  expect has_ends(bootstrap_of(30.0, [80.0, 10.0, 40.0, 20.0]).percentile_interval(0.5), 12.5, 70.0)
 }
 
 test "an interval needs enough replicates to reach its ends" {

@@ -22,8 +22,8 @@ fn pair_near_limit(edit rng: random.Rng) -> Pair {
   Pair { a: values[0], b: values[1], are_equal: gap * trillion <= larger }
 }
 
-fn is_one_sided(bootstrap: Bootstrap) -> Bool {
-  _ = bootstrap.bias_corrected_interval() catch problem { return problem == :one_sided }
+fn is_one_sided(interval: fn() -> Interval fails Problem) -> Bool {
+  _ = interval() catch problem { return problem == :one_sided }
   false
 }
 
@@ -33,7 +33,11 @@ test "a replicate ties with the estimate exactly if it's within 1e-12 of the lar
 
   // The other replicate is on the same side, so only a tie puts anything on the opposite one.
   distant = if pair.b > pair.a { F64.max_value() } else { -F64.max_value() }
-  expect is_one_sided(bootstrap_of(pair.a, [pair.b, distant])) == not pair.are_equal
+  bootstrap = bootstrap_of(pair.a, [pair.b, distant])
+  jackknife = jackknife_of(pair.a, [1.0, 2.0, 3.0, 9.0])
+  expect is_one_sided(() => bootstrap.percentile_interval(0.2)) == not pair.are_equal
+  expect is_one_sided(() => bootstrap.bias_corrected_interval()) == not pair.are_equal
+  expect is_one_sided(() => bootstrap.bca_interval(jackknife)) == not pair.are_equal
 }
 
 fn has_same_ends(a: Interval, b: Interval, tolerance: F64) -> Bool {
