@@ -61,6 +61,26 @@ test "a difference of means in each kind of block" {
   expect acceleration_of(jackknife).to_fixed(6) == acceleration
 }
 
+test "a mean of many fast requests and a few slow ones has little bias in any kind of block" {
+  (kind, standard_error, bias) = each(
+    (BlockKind.moving, "0.02103", -0.00482),
+    (BlockKind.circular, "0.02288", 0.0),
+    (BlockKind.disjoint, "1.66003", 0.05392),
+  )
+
+  latencies = List.filled_by(200, i => F64(if i < 180 { 10 + i % 3 } else { 500 + i % 7 }))
+  design = resample.in_blocks(latencies, 7, kind).within_strata(latency => latency > 100.0)
+  jackknife = design.jackknife(mean)
+  expect jackknife.standard_error.to_fixed(5) == standard_error
+  expect jackknife.bias.round_to(5) == bias
+}
+
+test "a mean of constant strata has no bias in moving blocks" {
+  records = List.filled(8, 1.0) + List.filled(4, 13.0)
+  design = resample.in_blocks(records, 2, :moving).within_strata(record => record > 1.0)
+  expect design.jackknife(mean).bias.is_near(0.0, 1e-14)
+}
+
 test "the results are the formulas worked by hand" (start: Study) {
   study = start.padded()
   jackknife = study.design().jackknife(sample => fingerprint(sample) / 1e9)
