@@ -2,7 +2,7 @@
 import random
 import resample { BlockKind, Design, Jackknife }
 import ./helpers { Script, difference, fingerprint, mean, numbered, split_means }
-import ./studies { Study }
+import ./studies { Length, Scheme, Study }
 
 fn seven_records() -> Design<F64> {
   resample.singly([10.0, 1.0, 14.0, 2.0, 6.0, 15.0, 21.0]).within_strata(record => record >= 10.0)
@@ -79,6 +79,24 @@ test "a mean of constant strata has no bias in moving blocks" {
   records = List.filled(8, 1.0) + List.filled(4, 13.0)
   design = resample.in_blocks(records, 2, :moving).within_strata(record => record > 1.0)
   expect design.jackknife(mean).bias.is_near(0.0, 1e-14)
+}
+
+// If units are all of one size, every resample has the same mix of strata. Their levels then only
+// add a constant to the mean, which can't bias it.
+test "how far apart the strata are makes no difference to a mean's bias" (
+  start: Study,
+  length: Length,
+  levels: [i16; 3],
+) {
+  scheme = each(Scheme.singly, :blocks(length, :circular), :blocks(length, :moving))
+  study = Study { ..start, scheme }.padded()
+  design = study.design()
+  together = design.jackknife(sample => mean(sample.map(record => F64(record))))
+  apart = design.jackknife(sample => {
+    mean(sample.map(record => F64(record + levels[Int(study.arm(record))])))
+  })
+
+  expect apart.bias.is_near(together.bias, 1e-8)
 }
 
 test "the results are the formulas worked by hand" (start: Study) {
