@@ -29,7 +29,7 @@
 - The jackknife's variance is k - 1 times its replicates' mean squared deviation, and its bias is k - 1 times their mean excess over the estimate. k is the number of units, or for circular and moving blocks, the series' size over the block's length. Clusters count equally, whatever their size.
 - With strata, each has the k that it would have alone, and v and t are the mean square and the mean cube of its replicates' deviations from their own mean. Sums are over strata.
   - The jackknife's variance is Σ (k - 1) v.
-  - Its bias is Σ (k - 1), times the mean excess of all the replicates over the estimate.
+  - Its bias is Σ (k - 1), times Σ (k e) / Σ k, where e is the mean excess of a stratum's replicates over the estimate.
   - Its acceleration is -Σ ((k - 1)³ t / k²), divided by 6 (Σ ((k - 1)² v / k))^1.5. There's none if each stratum's replicates count as equal among themselves.
 - A t interval's ends are the estimate minus and plus t times the jackknife's standard error, with no bias subtracted. Student's distribution has the probability (1 + confidence) / 2 below t. For a confidence from 0.5 to 0.999999, t is right to seven significant digits.
   - Without strata, it has k - 1 degrees of freedom. With strata, they're Welch's, (Σ w)² divided by Σ (w² / (k - 1)), where w is (k - 1) v. They're never rounded.

@@ -111,10 +111,11 @@ Each stratum is divided into units as if its records were the only ones. So a bl
 
 One stratum is the same as none. A second `within_strata` replaces the first, so to combine two keys, use a tuple.
 
-There are two limits:
+There are three limits:
 
 - Few units in a stratum make the bootstrap's intervals too narrow. With five hospitals in each arm, 95% intervals held the truth in 89% of simulated trials. Use the jackknife's t interval there, but only if your statistic [gives each stratum a fixed weight](#give-small-strata-fixed-weights).
 - The jackknife assumes that your statistic gives each stratum a fixed weight, as a difference of means does. If it pools small strata, as a mean of all the records does, the jackknife's standard error is too small.
+- Where strata differ in size, the jackknife's `bias` is only rough.
 
 ## With few units, use the t interval
 

@@ -10,6 +10,7 @@ pub type Jackknife {
   pub readonly standard_error: F64,
   // How far the estimate tends to be above the truth. Subtract it to correct the estimate, unless
   // the blocks are `:moving`. It then also reflects that records near the ends are in fewer blocks.
+  // It's only rough where strata differ in size.
   pub readonly bias: F64,
   // BCa's measure of how fast the standard error changes with the true value. It's none if the
   // replicates all count as equal, or with strata, if each stratum's do.
@@ -125,11 +126,11 @@ fn Summary.within<T: Copy>(strata: Strata<T>, replicates: [F64], estimate: F64) 
   }
 
   (central, exponent) = moments.of_groups(groups)
+  counts = strata.list.map(stratum => stratum.units.effective_count(stratum.records.size))
 
   var inflation = math.ExactSum.new(), variance = math.ExactSum.new()
   var squares = math.ExactSum.new(), cubes = math.ExactSum.new(), welch_divisor = 0.0
-  for number, stratum in strata.list {
-    k = stratum.units.effective_count(stratum.records.size)
+  for number, k in counts {
     inflation.add(k - 1.0)
     variance.add_product(k - 1.0, central[number].square)
     squares.add_product((k - 1.0).powi(2) / k, central[number].square)
@@ -143,7 +144,8 @@ fn Summary.within<T: Copy>(strata: Strata<T>, replicates: [F64], estimate: F64) 
   scaled_variance = variance.value()
   Summary {
     standard_error: scaled_variance.sqrt().ldexp(exponent),
-    bias: moments.mean_excess(replicates, estimate) * inflation.value(),
+    // A stratum counts by its k. In moving blocks, its share of the replicates is another number.
+    bias: moments.weighted_excess(groups, counts, estimate) * inflation.value(),
     acceleration: if is_flat { none } else { -cubes.value() / (6.0 * squares.value().pow(1.5)) },
     degrees_of_freedom: if is_flat { none } else { scaled_variance.powi(2) / welch_divisor },
   }

@@ -7,12 +7,22 @@ import math
 pub fn mean_excess(values: [F64], baseline: F64) -> F64 {
   require not values.is_empty()
 
-  // The mean itself is never rounded, since the excess may be far smaller than it is.
-  weight = 1.0 / F64(values.size)
+  weighted_excess([values], [F64(values.size)], baseline)
+}
+
+// Returns how far a weighted mean of the groups' means is above the baseline.
+pub fn weighted_excess(groups: [[F64]], weights: [F64], baseline: F64) -> F64 {
+  require groups.size == weights.size, groups.all(values => not values.is_empty())
+
+  // No mean is ever rounded, since the excess may be far smaller than it is.
+  total_weight = math.exact_sum(weights)
   var total = math.ExactSum.new()
-  for value in values {
-    total.add_product(value, weight)
-    total.add_product(-baseline, weight)
+  for number, values in groups {
+    weight = weights[number] / F64(values.size) / total_weight
+    for value in values {
+      total.add_product(value, weight)
+      total.add_product(-baseline, weight)
+    }
   }
 
   total.value()

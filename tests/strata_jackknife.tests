@@ -104,6 +104,7 @@ test "the results are the formulas worked by hand" (start: Study) {
   jackknife = study.design().jackknife(sample => fingerprint(sample) / 1e9)
 
   var done = 0, inflation = 0.0, variance = 0.0, squares = 0.0, cubes = 0.0, divisor = 0.0
+  var units = 0.0, excess = 0.0
   for alone in study.separate_designs() {
     k = match study.scheme {
       :blocks(length, :circular | :moving) => F64(alone.records.size) / F64(length)
@@ -115,6 +116,8 @@ test "the results are the formulas worked by hand" (start: Study) {
     t = mean(own.map(replicate => (replicate - mean(own)).powi(3)))
     done += own.size
     inflation += k - 1.0
+    units += k
+    excess += k * (mean(own) - jackknife.estimate)
     variance += (k - 1.0) * v
     squares += (k - 1.0).powi(2) * v / k
     cubes += (k - 1.0).powi(3) * t / (k * k)
@@ -122,12 +125,15 @@ test "the results are the formulas worked by hand" (start: Study) {
   }
 
   expect jackknife.standard_error.is_near(variance.sqrt(), 1e-12)
-  expect jackknife.bias.is_near(
-    inflation * (mean(jackknife.replicates) - jackknife.estimate),
-    1e-11,
-  )
+  expect jackknife.bias.is_near(inflation * excess / units, 1e-11)
   expect acceleration_of(jackknife).is_near(-cubes / (6.0 * squares.pow(1.5)), 1e-12)
   expect degrees_of(jackknife).is_near(variance.powi(2) / divisor, 1e-10)
+
+  // Except in moving blocks, every replicate counts equally in the bias.
+  if study.scheme is not :blocks(_, :moving) {
+    pooled_excess = mean(jackknife.replicates) - jackknife.estimate
+    expect jackknife.bias.is_near(inflation * pooled_excess, 1e-11)
+  }
 }
 
 test "records that only differ between strata have no error and no acceleration" {
@@ -175,6 +181,11 @@ test "a stratum of huge equal replicates doesn't hide how another's tiny ones va
   expect (jackknife.standard_error / alone.standard_error).is_near(1.0, 1e-14)
   expect acceleration_of(jackknife).is_near(acceleration_of(alone), 1e-14)
   expect degrees_of(jackknife).is_near(2.0, 1e-14)
+}
+
+test "the bias keeps its digits beside a large estimate, or large excesses that cancel" {
+  expect scripted(4e15, [4e15, 4e15 + 0.5], [4e15, 4e15]).bias == 0.25
+  expect scripted(0.0, [1e300, 1.0], [-1e300, 1.0]).bias == 1.0
 }
 
 test "finite replicates of any size never give a NaN" (estimate: F64, a: List<F64>, b: List<F64>) {
