@@ -6,6 +6,11 @@ pub fn mean(values: [F64]) -> F64 {
   total / F64(values.size)
 }
 
+pub fn median(values: [F64]) -> F64 {
+  in_order = values.sorted()
+  (in_order[(values.size - 1) / 2] + in_order[values.size / 2]) / 2.0
+}
+
 // The variance whose divisor is the number of values, which makes it biased.
 pub fn plug_in_variance(values: [F64]) -> F64 {
   center = mean(values)

@@ -1,6 +1,6 @@
 import random
 import resample { Bootstrap, Interval }
-import ./helpers { Script, mean, plug_in_variance, spatial_scores }
+import ./helpers { Script, mean, median, plug_in_variance, spatial_scores }
 import ./scripted { bootstrap_of, jackknife_of }
 
 // The numbers from 1 to count in a random order, so that each is its own rank.
@@ -97,11 +97,6 @@ test "replicates that vary get an interval, even one of no width" {
   bootstrap = resample.singly(ratings).bootstrap(median, edit rng)
   expect bootstrap.percentile_interval(0.95) == Interval { low: 3.0, high: 3.0 }
   expect bootstrap.bias_corrected_interval(0.95) == Interval { low: 3.0, high: 3.0 }
-}
-
-fn median(values: [F64]) -> F64 {
-  in_order = values.sorted()
-  (in_order[(values.size - 1) / 2] + in_order[values.size / 2]) / 2.0
 }
 
 test "percentile intervals are nested, and lie within the replicates" (values: List<F64>) {

@@ -1,4 +1,6 @@
-import resample { Problem }
+import random
+import resample { Design, Interval, Problem }
+import ./helpers { mean, median }
 
 test "each problem prints its own sentence" {
   (problem, sentence) = each(
@@ -35,3 +37,30 @@ test "each problem prints its own sentence" {
 }
 
 test "no two problems print alike" (a: Problem, b: Problem) { expect ("{a}" == "{b}") == (a == b) }
+
+const flat_sentence =
+  "the statistic is the same whichever unit is left out, or differs only between strata"
+
+// What a user sees, which is either an interval or a problem's sentence.
+fn shown(interval: fn() -> Interval fails Problem) -> Text {
+  "{interval()}" catch problem { "{problem}" }
+}
+
+fn bca<T: Copy>(design: Design<T>, statistic: fn([T]) -> F64) -> Interval {
+  var rng = random.new(2027)
+  design.bootstrap(statistic, edit rng).bca_interval(design.jackknife(statistic))
+}
+
+test "a mean that differs only between strata is refused as that" {
+  design = resample.singly([1.0, 1.0, 1.0, 15.0, 15.0]).within_strata(record => record > 1.0)
+  jackknife = design.jackknife(mean)
+  expect jackknife.replicates == [8.0, 8.0, 8.0, 4.5, 4.5]
+  expect shown(() => jackknife.t_interval()) == flat_sentence
+}
+
+test "a median's flat jackknife gets the same sentence, with or without strata" {
+  design = resample.singly([1.0, 2.0, 2.0, 3.0, 3.0, 4.0]).within_strata(record => record > 2.0)
+  expect shown(() => design.jackknife(median).t_interval()) == flat_sentence
+  expect shown(() => bca(design, median)) == flat_sentence
+  expect shown(() => bca(resample.singly([1.0, 2.0, 2.0, 2.0, 3.0]), median)) == flat_sentence
+}
