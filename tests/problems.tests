@@ -1,6 +1,6 @@
 import random
 import resample { Design, Interval, Problem }
-import ./helpers { mean, median }
+import ./helpers { Script, mean, median }
 
 test "each problem prints its own sentence" {
   (problem, sentence) = each(
@@ -63,4 +63,20 @@ test "a median's flat jackknife gets the same sentence, with or without strata" 
   expect shown(() => design.jackknife(median).t_interval()) == flat_sentence
   expect shown(() => bca(design, median)) == flat_sentence
   expect shown(() => bca(resample.singly([1.0, 2.0, 2.0, 2.0, 3.0]), median)) == flat_sentence
+}
+
+// With so few values, generated replicates are often equal.
+type Level = Int where 0 <= it <= 1
+
+test "what a t interval's refusal says is true of the replicates" (levels: [Level; 4]) {
+  var script = Script.new(0.5, levels.map(level => F64(level)))
+  design = resample.singly([1, 2, 3, 4]).within_strata(record => record <= 2)
+  jackknife = design.jackknife(_ => script.next())
+
+  sentence = shown(() => jackknife.t_interval())
+  if sentence.contains("only between strata") {
+    expect levels[0] == levels[1] and levels[2] == levels[3]
+  } else if sentence.contains("the same") {
+    expect levels.all(level => level == levels[0])
+  }
 }
