@@ -87,7 +87,8 @@ Problem is Shown {
       :no_variation => "the statistic is the same on every replicate"
       :one_sided => "every replicate is on the same side of the estimate"
       :mismatched_jackknife => "the jackknife isn't of the bootstrap's statistic and design"
-      :flat_jackknife => "the statistic is the same whichever unit is left out"
+      :flat_jackknife =>
+        "the statistic is the same whichever unit is left out, or differs only between strata"
       :too_skewed => "the statistic is too skewed for a BCa interval at this confidence"
       :interval_not_finite => "the standard error or an end of the interval is too large for an F64"
     }

@@ -25,7 +25,10 @@ test "each problem prints its own sentence" {
     (Problem.no_variation, "the statistic is the same on every replicate"),
     (Problem.one_sided, "every replicate is on the same side of the estimate"),
     (Problem.mismatched_jackknife, "the jackknife isn't of the bootstrap's statistic and design"),
-    (Problem.flat_jackknife, "the statistic is the same whichever unit is left out"),
+    (
+      Problem.flat_jackknife,
+      "the statistic is the same whichever unit is left out, or differs only between strata",
+    ),
     (Problem.too_skewed, "the statistic is too skewed for a BCa interval at this confidence"),
     (
       Problem.interval_not_finite,
