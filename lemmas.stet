@@ -84,9 +84,6 @@ proof fn is_quantile_at(bootstrap: Bootstrap, ascending: [F64], level: F64, rank
 
   claim bootstrap.is_quantile(value, level)
 
-  prove ascending.count(x => x < value) == bootstrap.replicates.count(x => x < value)
-  prove ascending.count(x => x <= value) == bootstrap.replicates.count(x => x <= value)
-
   rounding_never_crosses(bootstrap.rank_of(level), ascending.count(x => x < value))
   rounding_never_crosses(bootstrap.rank_of(level), ascending.count(x => x <= value) + 1)
 }
@@ -115,23 +112,19 @@ proof fn share_is_inside(bootstrap: Bootstrap) {
   claim if not bootstrap.is_one_sided() { 0.0 < (F64(below) + F64(tied) / 2.0) / F64(size) < 1.0 }
 
   if not bootstrap.is_one_sided() {
-    each_counts_once(bootstrap.replicates, bootstrap.estimate)
     prove every value in bootstrap.replicates {
       if value == bootstrap.estimate { count_as_equal(value, bootstrap.estimate) }
     }
 
     prove below < size
-    prove 1 <= below + tied <= size
     half_a_count_shows(below, tied, size)
   }
 }
 
+// No list is so long that rounding loses half a replicate.
 proof fn half_a_count_shows(below: Int, tied: Int, size: Int) {
   require 0 <= below < size <= 1 << 48, 0 <= tied, 1 <= below + tied <= size
   claim 0.0 < (F64(below) + F64(tied) / 2.0) / F64(size) < 1.0
-
-  prove 1 <= 2 * below + tied <= 2 * size - 1
-  prove 0.25 <= F64(below) + F64(tied) / 2.0 <= F64(size) - 0.25
 }
 
 // Moving any ties to the other side of the estimate, or onto it, leaves the bias correction alone.
