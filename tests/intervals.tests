@@ -1,6 +1,7 @@
 import random
 import resample { Bootstrap, Interval }
 import ./helpers { Script, mean, median, plug_in_variance, spatial_scores }
+import ./results { has_ends }
 import ./scripted { bootstrap_of, jackknife_of }
 
 // The numbers from 1 to count in a random order, so that each is its own rank.
@@ -8,10 +9,6 @@ fn ranks(count: Int) -> List<F64> {
   var rng = random.new(1), values = List.filled_by(count, index => F64(index + 1))
   rng.shuffle(edit values)
   values
-}
-
-fn has_ends(interval: Interval, low: F64, high: F64) -> Bool {
-  interval.low.is_near(low, 1e-8) and interval.high.is_near(high, 1e-8)
 }
 
 test "the ends of a percentile interval are at the ranks (B + 1) p" {
@@ -57,13 +54,18 @@ test "every kind of interval has exactly the replicate at a whole rank" (seed: u
 }
 
 test "an end between two ranks is interpolated" {
-  expect has_ends(bootstrap_of(30.0, [80.0, 10.0, 40.0, 20.0]).percentile_interval(0.5), 12.5, 70.0)
+  expect has_ends(
+    bootstrap_of(30.0, [80.0, 10.0, 40.0, 20.0]).percentile_interval(0.5),
+    12.5,
+    70.0,
+    1e-8,
+  )
 }
 
 test "an interval needs enough replicates to reach its ends" {
   (confidence, needed) = each((0.5, 3), (0.9, 19), (0.95, 39), (0.99, 199))
   enough = bootstrap_of(2.0, ranks(needed))
-  expect has_ends(enough.percentile_interval(confidence), 1.0, F64(needed))
+  expect has_ends(enough.percentile_interval(confidence), 1.0, F64(needed), 1e-8)
 
   one_short = bootstrap_of(2.0, ranks(needed - 1))
   expect one_short.percentile_interval(confidence) fails :too_few_replicates
@@ -116,10 +118,10 @@ test "an interval contains its ends" {
 // The expected ends are from Efron's formula, worked out by mpmath.
 test "a bias-corrected interval moves toward the side where the estimate is" {
   above = bootstrap_of(600.5, ranks(999)).bias_corrected_interval(0.9)
-  expect has_ends(above, 128.1772588826, 984.4056812924)
+  expect has_ends(above, 128.1772588826, 984.4056812924, 1e-8)
 
   tied_and_below = bootstrap_of(400.0, ranks(999)).bias_corrected_interval(0.9)
-  expect has_ends(tied_and_below, 15.69607654617, 872.3648343671)
+  expect has_ends(tied_and_below, 15.69607654617, 872.3648343671, 1e-8)
 }
 
 test "with no bias there's no correction, however many replicates tie with the estimate" {
@@ -141,7 +143,7 @@ test "a correction can't move an end beyond the replicates" {
 test "a BCa interval also moves with the jackknife's skew" {
   jackknife = jackknife_of(600.5, [610.0, 605.0, 604.0, 580.0])
   interval = bootstrap_of(600.5, ranks(999)).bca_interval(jackknife, 0.9)
-  expect has_ends(interval, 161.4927264314, 994.1319771491)
+  expect has_ends(interval, 161.4927264314, 994.1319771491, 1e-8)
 }
 
 // The book's intervals are from 2,000 random replicates, so they're only good to a few units.
@@ -216,13 +218,13 @@ test "skipped resamples count neither in a rank nor in a bias correction" {
   bootstrap = half_skipped(600.5, ranks(999))
   jackknife = jackknife_of(600.5, [610.0, 605.0, 604.0, 580.0])
   expect bootstrap.skipped == 999
-  expect has_ends(bootstrap.percentile_interval(0.9), 50.0, 950.0)
-  expect has_ends(bootstrap.bias_corrected_interval(0.9), 128.1772588826, 984.4056812924)
-  expect has_ends(bootstrap.bca_interval(jackknife, 0.9), 161.4927264314, 994.1319771491)
+  expect has_ends(bootstrap.percentile_interval(0.9), 50.0, 950.0, 1e-8)
+  expect has_ends(bootstrap.bias_corrected_interval(0.9), 128.1772588826, 984.4056812924, 1e-8)
+  expect has_ends(bootstrap.bca_interval(jackknife, 0.9), 161.4927264314, 994.1319771491, 1e-8)
 }
 
 test "skipped resamples don't save an interval from being refused" {
-  expect has_ends(half_skipped(2.0, ranks(39)).percentile_interval(), 1.0, 39.0)
+  expect has_ends(half_skipped(2.0, ranks(39)).percentile_interval(), 1.0, 39.0, 1e-8)
   expect half_skipped(2.0, ranks(38)).percentile_interval() fails :too_few_replicates
   expect half_skipped(each(0.0, 100.0), ranks(99)).bias_corrected_interval() fails :one_sided
   expect half_skipped(2.0, [2.0; 99]).percentile_interval() fails :no_variation

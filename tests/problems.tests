@@ -1,6 +1,6 @@
-import random
-import resample { Design, Interval, Problem }
+import resample { Problem }
 import ./helpers { Script, mean, median }
+import ./results { bca, outcome_of }
 
 test "each problem prints its own sentence" {
   (problem, sentence) = each(
@@ -44,28 +44,20 @@ test "no two problems print alike" (a: Problem, b: Problem) { expect ("{a}" == "
 const flat_sentence =
   "the statistic is the same whichever unit is left out, or differs only between strata"
 
-// What a user sees, which is either an interval or a problem's sentence.
-fn shown(interval: fn() -> Interval fails Problem) -> Text {
-  "{interval()}" catch problem { "{problem}" }
-}
-
-fn bca<T: Copy>(design: Design<T>, statistic: fn([T]) -> F64) -> Interval {
-  var rng = random.new(2027)
-  design.bootstrap(statistic, edit rng).bca_interval(design.jackknife(statistic))
-}
-
 test "a mean that differs only between strata is refused as that" {
   design = resample.singly([1.0, 1.0, 1.0, 15.0, 15.0]).within_strata(record => record > 1.0)
   jackknife = design.jackknife(mean)
   expect jackknife.replicates == [8.0, 8.0, 8.0, 4.5, 4.5]
-  expect shown(() => jackknife.t_interval()) == flat_sentence
+  expect jackknife.t_interval() fails problem and "{problem}" == flat_sentence
 }
 
 test "a median's flat jackknife gets the same sentence, with or without strata" {
   design = resample.singly([1.0, 2.0, 2.0, 3.0, 3.0, 4.0]).within_strata(record => record > 2.0)
-  expect shown(() => design.jackknife(median).t_interval()) == flat_sentence
-  expect shown(() => bca(design, median)) == flat_sentence
-  expect shown(() => bca(resample.singly([1.0, 2.0, 2.0, 2.0, 3.0]), median)) == flat_sentence
+  expect design.jackknife(median).t_interval() fails problem and "{problem}" == flat_sentence
+
+  either = each(design, resample.singly([1.0, 2.0, 2.0, 2.0, 3.0]))
+  expect bca(either, median, seed: 2027, replicates: 10_000, confidence: 0.95) fails problem
+    and "{problem}" == flat_sentence
 }
 
 // With so few values, generated replicates are often equal.
@@ -76,7 +68,8 @@ test "what a t interval's refusal says is true of the replicates" (levels: [Leve
   design = resample.singly([1, 2, 3, 4]).within_strata(record => record <= 2)
   jackknife = design.jackknife(_ => script.next())
 
-  sentence = shown(() => jackknife.t_interval())
+  :refused(problem) = outcome_of(() => jackknife.t_interval()) else return
+  sentence = "{problem}"
   if sentence.contains("only between strata") {
     expect levels[0] == levels[1] and levels[2] == levels[3]
   } else if sentence.contains("the same") {

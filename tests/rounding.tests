@@ -1,22 +1,14 @@
 // Real statistics whose rounding errors could hide a tie, or pass for variation.
 import random
-import resample { Design, Interval }
+import resample { Design }
 import ./helpers { mean, spatial_scores }
-
-fn bca<T: Copy>(design: Design<T>, statistic: fn([T]) -> F64, seed: u64) -> Interval {
-  var rng = random.new(seed)
-  design.bootstrap(statistic, edit rng, 500).bca_interval(design.jackknife(statistic), 0.8)
-}
+import ./results { bca, has_ends }
 
 // Of 30 patients, 10 are well before a treatment and 13 after it.
 fn treatment_study() -> Design<(F64, F64)> {
   before = List.filled_by(30, patient => if patient < 10 { 1.0 } else { 0.0 })
   after = List.filled_by(30, patient => if 1 <= patient < 14 { 1.0 } else { 0.0 })
   resample.in_pairs(before, after)
-}
-
-fn has_ends(interval: Interval, low: F64, high: F64) -> Bool {
-  interval.low.is_near(low, 1e-12) and interval.high.is_near(high, 1e-12)
 }
 
 test "a change in a share gets the right interval however it's worked out" {
@@ -27,8 +19,8 @@ test "a change in a share gets the right interval however it's worked out" {
   bootstrap = design.bootstrap(pairs => change(pairs, is_by_patient), edit rng)
   jackknife = design.jackknife(pairs => change(pairs, is_by_patient))
 
-  expect has_ends(bootstrap.bias_corrected_interval(0.95), -1.0 / 30.0, bc_high)
-  expect has_ends(bootstrap.bca_interval(jackknife, 0.95), -1.0 / 30.0, 8.0 / 30.0)
+  expect has_ends(bootstrap.bias_corrected_interval(0.95), -1.0 / 30.0, bc_high, 1e-12)
+  expect has_ends(bootstrap.bca_interval(jackknife, 0.95), -1.0 / 30.0, 8.0 / 30.0, 1e-12)
 }
 
 test "once it's rounded, a change in a share gets one interval however it's worked out" (
@@ -87,6 +79,6 @@ test "a statistic whose exact value is 0 has to be rounded by its user" {
 test "a statistic that really varies by less than 1e-12 needs its constant part taken off" {
   design = resample.singly(spatial_scores.map(score => score + 1e14))
   expect_no_interval(design, mean)
-  expect bca(design, sample => mean(sample.map(value => value - 1e14)), 1)
-    == bca(resample.singly(spatial_scores), mean, 1)
+  expect bca(design, sample => mean(sample.map(value => value - 1e14)), seed: 1)
+    == bca(resample.singly(spatial_scores), mean, seed: 1)
 }

@@ -1,10 +1,9 @@
 // Bootstraps and intervals of designs with strata.
 import random
-import resample { Bootstrap, Design, Interval }
+import resample { Bootstrap, Design }
 import ./helpers { difference, fingerprint, mean, numbered }
+import ./results { ends, outcome_of }
 import ./studies { Study }
-
-fn ends(interval: Interval) -> Text { "{interval.low.to_fixed(4)} to {interval.high.to_fixed(4)}" }
 
 data Patient { hospital: Int, outcome: F64 }
 
@@ -29,9 +28,9 @@ test "a trial with five hospitals in each arm needs its arms as strata" {
   expect bootstrap.estimate.to_fixed(4) == "7.8406"
   expect bootstrap.standard_error.to_fixed(4) == "15.8908"
   expect jackknife.standard_error.to_fixed(4) == "17.3178"
-  expect ends(bootstrap.percentile_interval()) == "-22.8693 to 39.6726"
-  expect ends(bootstrap.bias_corrected_interval()) == "-23.2934 to 39.4653"
-  expect ends(bootstrap.bca_interval(jackknife)) == "-22.8587 to 39.7008"
+  expect ends(bootstrap.percentile_interval(), 4) == "-22.8693 to 39.6726"
+  expect ends(bootstrap.bias_corrected_interval(), 4) == "-23.2934 to 39.4653"
+  expect ends(bootstrap.bca_interval(jackknife), 4) == "-22.8587 to 39.7008"
 }
 
 fn gap(records: [F64]) -> F64 { difference(records, 10.0) }
@@ -41,10 +40,10 @@ test "BCa needs the bootstrap's strata, whatever they're called" {
   design = plain.within_strata(record => if record < 10.0 { "A" } else { "B" })
   var rng = random.new(2027)
   bootstrap = design.bootstrap(gap, edit rng)
-  expect ends(bootstrap.bca_interval(design.jackknife(gap))) == "7.6667 to 16.5833"
+  expect ends(bootstrap.bca_interval(design.jackknife(gap)), 4) == "7.6667 to 16.5833"
 
   renamed = plain.within_strata(record => if record < 10.0 { 9 } else { 4 })
-  expect ends(bootstrap.bca_interval(renamed.jackknife(gap))) == "7.6667 to 16.5833"
+  expect ends(bootstrap.bca_interval(renamed.jackknife(gap)), 4) == "7.6667 to 16.5833"
 
   other = each(plain, plain.within_strata(record => record <= 10.0))
   expect bootstrap.bca_interval(other.jackknife(gap)) fails :mismatched_jackknife
@@ -59,21 +58,21 @@ fn bootstrap_bits(design: Design<Int>, seed: u64) -> (Bootstrap, List<u64>) {
   (bootstrap, values.map(value => value.bits()))
 }
 
-fn bca_outcome(bootstrap: Bootstrap, design: Design<Int>) -> Text {
-  "{bootstrap.bca_interval(design.jackknife(fingerprint), 0.5)}" catch problem { "{problem}" }
-}
-
 test "one stratum gives exactly what no strata give" (start: Study, seed: u64) {
   study = start.padded()
   plain = study.plain(study.records())
   in_one = plain.within_strata(_ => "everyone")
-  expect in_one.jackknife(fingerprint) == plain.jackknife(fingerprint)
+  plain_jackknife = plain.jackknife(fingerprint)
+  jackknife = in_one.jackknife(fingerprint)
+  expect jackknife == plain_jackknife
 
   (plain_bootstrap, plain_bits) = bootstrap_bits(plain, seed)
   (bootstrap, bits) = bootstrap_bits(in_one, seed)
   expect bits == plain_bits
-  expect bca_outcome(bootstrap, plain) == bca_outcome(plain_bootstrap, plain)
-  expect bca_outcome(plain_bootstrap, in_one) == bca_outcome(plain_bootstrap, plain)
+
+  expected = outcome_of(() => plain_bootstrap.bca_interval(plain_jackknife, 0.5))
+  expect outcome_of(() => bootstrap.bca_interval(plain_jackknife, 0.5)) == expected
+  expect outcome_of(() => plain_bootstrap.bca_interval(jackknife, 0.5)) == expected
 }
 
 test "a fixed mix of fast and slow requests adds nothing to the standard error" {

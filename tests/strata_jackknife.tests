@@ -2,14 +2,12 @@
 import random
 import resample { BlockKind, Design, Jackknife }
 import ./helpers { Script, difference, fingerprint, mean, numbered, split_means }
+import ./results { acceleration_of, degrees_of }
 import ./studies { Length, Scheme, Study }
 
 fn seven_records() -> Design<F64> {
   resample.singly([10.0, 1.0, 14.0, 2.0, 6.0, 15.0, 21.0]).within_strata(record => record >= 10.0)
 }
-
-fn acceleration_of(jackknife: Jackknife) -> F64 { jackknife.acceleration else F64.nan() }
-fn degrees_of(jackknife: Jackknife) -> F64 { jackknife.degrees_of_freedom else F64.nan() }
 
 test "a difference of means gets its textbook standard error, and no bias" {
   var evaluations = 0

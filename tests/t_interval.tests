@@ -1,19 +1,12 @@
 // The jackknife's t interval.
-import resample { BlockKind, Interval, Jackknife }
+import resample { BlockKind }
 import ./helpers { Script, difference, mean, numbered, plug_in_variance, split_means }
+import ./results { degrees_of, ends }
 import ./scripted { jackknife_of }
 
 const five = [2.0, 4.0, 4.0, 5.0, 10.0]
 const first_list: List<F64> = [0.7, -1.6, -0.2, -1.2, -0.1, 3.4, 3.7, 0.8, 0.0, 2.0]
 const second_list: List<F64> = [1.9, 0.8, 1.1, 0.1, -0.1, 4.4, 5.5, 1.6, 4.6, 3.4]
-
-fn ends(interval: Interval, places: Int) -> Text {
-  "{interval.low.to_fixed(places)} to {interval.high.to_fixed(places)}"
-}
-
-fn degrees(jackknife: Jackknife, places: Int) -> Text {
-  (jackknife.degrees_of_freedom else F64.nan()).to_fixed(places)
-}
 
 data Outcome { is_in_b: Bool, value: F64, hospital: Int = 0 }
 
@@ -72,7 +65,7 @@ test "two strata of single records get Welch's interval" {
     + second_list.map(value => Outcome { is_in_b: true, value })
   jackknife =
     resample.singly(outcomes).within_strata(outcome => outcome.is_in_b).jackknife(b_less_a)
-  expect degrees(jackknife, 5) == "17.77647"
+  expect degrees_of(jackknife).to_fixed(5) == "17.77647"
   expect ends(jackknife.t_interval(), 5) == "-0.20548 to 3.36548"
 }
 
@@ -101,7 +94,7 @@ test "hospitals, with and without strata" {
   expect ends(plain.t_interval(), 4) == "-33.7202 to 49.4013"
 
   stratified = design.within_strata(patient => patient.is_in_b).jackknife(b_less_a)
-  expect degrees(stratified, 5) == "7.58942"
+  expect degrees_of(stratified).to_fixed(5) == "7.58942"
   expect ends(stratified.t_interval(), 4) == "-32.4736 to 48.1547"
 }
 
@@ -128,7 +121,7 @@ test "a difference of means in each kind of block, within strata" {
   series = [1, 2, 3, 101, 102, 103, 104, 110, 4, 5, 6, 14].map(record => F64(record))
   design = resample.in_blocks(series, 2, kind).within_strata(record => record > 100.0)
   jackknife = design.jackknife(sample => difference(sample, 100.0))
-  expect degrees(jackknife, 4) == expected_degrees
+  expect degrees_of(jackknife).to_fixed(4) == expected_degrees
   expect ends(jackknife.t_interval(), 4) == expected_ends
 }
 

@@ -1,7 +1,8 @@
 // Which values of a statistic count as equal, and what follows when they do.
 import random
-import resample { Bootstrap, Interval, Problem }
+import resample { Interval }
 import ./helpers { Script }
+import ./results { has_ends, outcome_of }
 import ./scripted { bootstrap_of, jackknife_of }
 
 const trillion = 1_000_000_000_000
@@ -22,11 +23,6 @@ fn pair_near_limit(edit rng: random.Rng) -> Pair {
   Pair { a: values[0], b: values[1], are_equal: gap * trillion <= larger }
 }
 
-fn is_one_sided(interval: fn() -> Interval fails Problem) -> Bool {
-  _ = interval() catch problem { return problem == :one_sided }
-  false
-}
-
 test "a replicate ties with the estimate exactly if it's within 1e-12 of the larger" (seed: u64) {
   var rng = random.new(seed)
   pair = pair_near_limit(edit rng)
@@ -35,13 +31,12 @@ test "a replicate ties with the estimate exactly if it's within 1e-12 of the lar
   distant = if pair.b > pair.a { F64.max_value() } else { -F64.max_value() }
   bootstrap = bootstrap_of(pair.a, [pair.b, distant])
   jackknife = jackknife_of(pair.a, [1.0, 2.0, 3.0, 9.0])
-  expect is_one_sided(() => bootstrap.percentile_interval(0.2)) == not pair.are_equal
-  expect is_one_sided(() => bootstrap.bias_corrected_interval()) == not pair.are_equal
-  expect is_one_sided(() => bootstrap.bca_interval(jackknife)) == not pair.are_equal
-}
-
-fn has_same_ends(a: Interval, b: Interval, tolerance: F64) -> Bool {
-  a.low.is_near(b.low, tolerance) and a.high.is_near(b.high, tolerance)
+  expect outcome_of(() => bootstrap.percentile_interval(0.2)).is_refusal(:one_sided)
+    == not pair.are_equal
+  expect outcome_of(() => bootstrap.bias_corrected_interval()).is_refusal(:one_sided)
+    == not pair.are_equal
+  expect outcome_of(() => bootstrap.bca_interval(jackknife)).is_refusal(:one_sided)
+    == not pair.are_equal
 }
 
 test "rounding errors in a statistic that has few values don't move BC or BCa" (seed: u64) {
@@ -58,27 +53,18 @@ test "rounding errors in a statistic that has few values don't move BC or BCa" (
   right = bootstrap_of(estimate, exact)
   noisy = bootstrap_of(estimate, inexact)
   tolerance = unit.abs() * 1e-11
-  expect has_same_ends(
-    noisy.bias_corrected_interval(0.5),
-    right.bias_corrected_interval(0.5),
-    tolerance,
-  )
-  expect has_same_ends(
-    noisy.bca_interval(jackknife, 0.5),
-    right.bca_interval(jackknife, 0.5),
-    tolerance,
-  )
+  right_bc = right.bias_corrected_interval(0.5)
+  right_bca = right.bca_interval(jackknife, 0.5)
+  expect has_ends(noisy.bias_corrected_interval(0.5), right_bc.low, right_bc.high, tolerance)
+  expect has_ends(noisy.bca_interval(jackknife, 0.5), right_bca.low, right_bca.high, tolerance)
 }
 
 test "ties that are all on one side of the estimate make no bias" {
   tie = each(50.0 - 4e-11, 50.0 + 4e-11)
   bootstrap =
     bootstrap_of(50.0, List.filled_by(99, at => if 20 <= at < 79 { tie } else { F64(at) }))
-  expect has_same_ends(
-    bootstrap.bias_corrected_interval(0.9),
-    bootstrap.percentile_interval(0.9),
-    1e-9,
-  )
+  percentile = bootstrap.percentile_interval(0.9)
+  expect has_ends(bootstrap.bias_corrected_interval(0.9), percentile.low, percentile.high, 1e-9)
 }
 
 test "a huge replicate doesn't make the others tie with the estimate" {
@@ -95,11 +81,6 @@ fn values_spanning(pair: Pair, count: Int, edit rng: random.Rng) -> List<F64> {
   values
 }
 
-fn lacks_variation(interval: fn() -> Interval fails Problem) -> Bool {
-  _ = interval() catch problem { return problem == :no_variation }
-  false
-}
-
 test "every interval is refused exactly if the extreme replicates count as equal" (seed: u64) {
   var rng = random.new(seed)
   pair = pair_near_limit(edit rng)
@@ -107,9 +88,12 @@ test "every interval is refused exactly if the extreme replicates count as equal
   bootstrap = bootstrap_of(estimate, values_spanning(pair, 39, edit rng))
   jackknife = jackknife_of(estimate, values_spanning(pair, 4, edit rng))
 
-  expect lacks_variation(() => bootstrap.percentile_interval()) == pair.are_equal
-  expect lacks_variation(() => bootstrap.bias_corrected_interval()) == pair.are_equal
-  expect lacks_variation(() => bootstrap.bca_interval(jackknife)) == pair.are_equal
+  expect outcome_of(() => bootstrap.percentile_interval()).is_refusal(:no_variation)
+    == pair.are_equal
+  expect outcome_of(() => bootstrap.bias_corrected_interval()).is_refusal(:no_variation)
+    == pair.are_equal
+  expect outcome_of(() => bootstrap.bca_interval(jackknife)).is_refusal(:no_variation)
+    == pair.are_equal
 }
 
 test "a jackknife lacks an acceleration exactly if its extremes count as equal" (seed: u64) {
@@ -146,7 +130,7 @@ test "a jackknife that varies only by rounding keeps its replicates, but gives B
   var rng = random.new(1), script = Script.new(0.3, List.filled_by(99, at => F64(at + 1) / 100.0))
   bootstrap = resample.singly(replicates).bootstrap(_ => script.next(), edit rng, replicates: 99)
   expect bootstrap.bca_interval(jackknife) fails :flat_jackknife
-  expect has_same_ends(bootstrap.percentile_interval(0.8), Interval { low: 0.1, high: 0.9 }, 1e-15)
+  expect has_ends(bootstrap.percentile_interval(0.8), 0.1, 0.9, 1e-15)
 }
 
 test "BCa needs its jackknife's estimate to be exactly the bootstrap's, and not just to tie" {
