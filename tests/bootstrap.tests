@@ -1,6 +1,7 @@
 import random
 import resample { IfNotFinite, Problem }
 import ./helpers { Script, fingerprint, mean, numbered, plug_in_variance, spatial_scores }
+import ./scripted { bootstrap_of }
 
 test "each record of a resample is picked by the next random number" (seed: u64) {
   records = numbered(each(2, 3, 10))
@@ -73,17 +74,13 @@ test "a statistic's own failure reaches the caller of the bootstrap" {
 }
 
 test "resamples that aren't finite can be skipped, and are counted and not replaced" {
-  var rng = random.new(1), script = Script.new(1.0, [1.0, F64.nan(), 3.0, F64.infinity(), 5.0])
-  design = resample.singly([1, 2])
-  bootstrap = design.bootstrap(_ => script.next(), edit rng, replicates: 5, if_not_finite: :skip)
+  bootstrap = bootstrap_of(1.0, [1.0, F64.nan(), 3.0, F64.infinity(), 5.0], :skip)
   expect bootstrap.replicates == [1.0, 3.0, 5.0] and bootstrap.skipped == 2
   expect bootstrap.standard_error.is_near(2.0, 1e-14) and bootstrap.bias.is_near(2.0, 1e-14)
 }
 
 test "skipping still has to leave two replicates" {
-  var rng = random.new(1), script = Script.new(1.0, [F64.nan(), 3.0, F64.nan()])
-  design = resample.singly([1, 2])
-  expect design.bootstrap(_ => script.next(), edit rng, 3, :skip) fails :too_few_replicates
+  expect bootstrap_of(1.0, [F64.nan(), 3.0, F64.nan()], :skip) fails :too_few_replicates
 }
 
 // How a bootstrap of two records ends, if its statistic gives these values and then fails.

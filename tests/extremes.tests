@@ -1,21 +1,17 @@
-import random
 import resample
-import ./helpers { Script }
-import ./scripted { jackknife_of }
+import ./helpers { numbered }
+import ./scripted { bootstrap_in, jackknife_in, jackknife_of }
 
 test "finite replicates of any size never give a NaN" (estimate: F64, values: List<F64>) {
   replicates = values.filter(value => value.is_finite())
   if not estimate.is_finite() or replicates.size < 2 { return }
-  design = resample.singly(replicates)
+  design = resample.singly(numbered(replicates.size))
 
-  var script = Script.new(estimate, replicates)
-  jackknife = design.jackknife(_ => script.next())
+  jackknife = jackknife_in(design, estimate, replicates)
   expect jackknife.standard_error >= 0.0 and not jackknife.bias.is_nan()
   if jackknife.acceleration is some(acceleration) { expect acceleration.abs() <= 1.0 / 6.0 }
 
-  var rng = random.new(1)
-  script = Script.new(estimate, replicates)
-  bootstrap = design.bootstrap(_ => script.next(), edit rng, replicates.size)
+  bootstrap = bootstrap_in(design, estimate, replicates)
   expect bootstrap.standard_error >= 0.0 and not bootstrap.bias.is_nan()
 
   interval = bootstrap.bca_interval(jackknife, 0.2) catch _ { return }
@@ -42,7 +38,5 @@ test "a t interval is finite, and widens with the confidence" (estimate: F64, va
 
 test "a standard error that's too large for a float is infinite" {
   top = F64.max_value()
-  var script = Script.new(0.0, [top, -top, top, -top])
-  jackknife = resample.singly([1, 2, 3, 4]).jackknife(_ => script.next())
-  expect jackknife.standard_error == F64.infinity()
+  expect jackknife_of(0.0, [top, -top, top, -top]).standard_error == F64.infinity()
 }

@@ -1,6 +1,6 @@
 import random
 import resample { Bootstrap, Interval }
-import ./helpers { Script, mean, median, plug_in_variance, spatial_scores }
+import ./helpers { mean, median, plug_in_variance, spatial_scores }
 import ./results { has_ends }
 import ./scripted { bootstrap_of, jackknife_of }
 
@@ -206,16 +206,12 @@ test "each kind of interval is at 95% unless it's told otherwise" {
   expect bootstrap.bca_interval(jackknife) == bootstrap.bca_interval(jackknife, 0.95)
 }
 
-// Like `bootstrap_of`, but each replicate comes after a resample that's skipped.
-fn half_skipped(estimate: F64, replicates: [F64]) -> Bootstrap {
-  values = replicates.flat_map(replicate => [F64.nan(), replicate].list())
-  var rng = random.new(1), script = Script.new(estimate, values)
-  resample.singly([1, 2, 3, 4]).bootstrap(_ => script.next(), edit rng, values.size, :skip)
-}
+// Puts a NaN, for a bootstrap to skip, before each of the values.
+fn with_nans(values: [F64]) -> List<F64> { values.flat_map(value => [F64.nan(), value].list()) }
 
 // These are the ends that the tests above expect when nothing is skipped.
 test "skipped resamples count neither in a rank nor in a bias correction" {
-  bootstrap = half_skipped(600.5, ranks(999))
+  bootstrap = bootstrap_of(600.5, with_nans(ranks(999)), :skip)
   jackknife = jackknife_of(600.5, [610.0, 605.0, 604.0, 580.0])
   expect bootstrap.skipped == 999
   expect has_ends(bootstrap.percentile_interval(0.9), 50.0, 950.0, 1e-8)
@@ -224,8 +220,15 @@ test "skipped resamples count neither in a rank nor in a bias correction" {
 }
 
 test "skipped resamples don't save an interval from being refused" {
-  expect has_ends(half_skipped(2.0, ranks(39)).percentile_interval(), 1.0, 39.0, 1e-8)
-  expect half_skipped(2.0, ranks(38)).percentile_interval() fails :too_few_replicates
-  expect half_skipped(each(0.0, 100.0), ranks(99)).bias_corrected_interval() fails :one_sided
-  expect half_skipped(2.0, [2.0; 99]).percentile_interval() fails :no_variation
+  expect has_ends(
+    bootstrap_of(2.0, with_nans(ranks(39)), :skip).percentile_interval(),
+    1.0,
+    39.0,
+    1e-8,
+  )
+  expect bootstrap_of(2.0, with_nans(ranks(38)), :skip)
+    .percentile_interval() fails :too_few_replicates
+  expect bootstrap_of(each(0.0, 100.0), with_nans(ranks(99)), :skip)
+    .bias_corrected_interval() fails :one_sided
+  expect bootstrap_of(2.0, with_nans([2.0; 99]), :skip).percentile_interval() fails :no_variation
 }

@@ -1,5 +1,6 @@
 import resample
-import ./helpers { Script, fingerprint, mean, numbered, plug_in_variance, spatial_scores }
+import ./helpers { fingerprint, mean, numbered, plug_in_variance, spatial_scores }
+import ./scripted { jackknife_of }
 
 test "the replicates are what deleting each record by hand gives" {
   records = numbered(each(2..12))
@@ -66,8 +67,8 @@ test "a statistic that isn't finite is reported, with the unit that was left out
   expect design.jackknife(_ => each(F64.nan(), F64.infinity())) fails :estimate_not_finite
   expect design.jackknife(sample => 1.0 / mean(sample)) fails :replicate_not_finite(2)
 
-  var script = Script.new(1.0, [1.0, each(F64.nan(), -F64.infinity()), 1.0])
-  expect design.jackknife(_ => script.next()) fails :replicate_not_finite(1)
+  bad = each(F64.nan(), -F64.infinity())
+  expect jackknife_of(1.0, [1.0, bad, 1.0]) fails :replicate_not_finite(1)
 }
 
 data TooShort {}

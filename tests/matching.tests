@@ -1,7 +1,7 @@
 // Which jackknives go with a bootstrap, to make a BCa interval.
-import random
 import resample { BlockKind, Design }
-import ./helpers { Script, numbered }
+import ./helpers { numbered }
+import ./scripted { bootstrap_in, jackknife_in }
 import ./studies { units_of }
 
 // Every design of three to five numbered records, with up to three clusters, and up to eight
@@ -27,8 +27,8 @@ fn small_designs() -> List<Design<Int>> {
   designs
 }
 
-// A statistic that's 50 on the records and then counts up from 1, so that only units can differ.
-fn counting() -> Script { Script.new(50.0, numbered(99).map(index => F64(index + 1))) }
+// Every result here has the estimate 50 and these replicates, so that only units can differ.
+const counting: List<F64> = List.filled_by(99, index => F64(index + 1))
 
 fn is_accepted(bootstrap: resample.Bootstrap, jackknife: resample.Jackknife) -> Bool {
   _ = bootstrap.bca_interval(jackknife, 0.5) catch :mismatched_jackknife { return false }
@@ -38,14 +38,10 @@ fn is_accepted(bootstrap: resample.Bootstrap, jackknife: resample.Jackknife) -> 
 test "BCa accepts a jackknife exactly when its units are the bootstrap's, however they were made" {
   designs = small_designs()
   units = designs.map(design => units_of(design))
-  jackknives = designs.map(design => {
-    var script = counting()
-    design.jackknife(_ => script.next())
-  })
+  jackknives = designs.map(design => jackknife_in(design, 50.0, counting))
 
   for drawn, design in designs {
-    var rng = random.new(1), script = counting()
-    bootstrap = design.bootstrap(_ => script.next(), edit rng, replicates: 99)
+    bootstrap = bootstrap_in(design, 50.0, counting)
     for deleted, jackknife in jackknives {
       expect is_accepted(bootstrap, jackknife) == (units[drawn] == units[deleted])
     }
@@ -79,14 +75,10 @@ fn stratified_designs() -> List<(Design<Int>, List<Int?>)> {
 test "BCa accepts a jackknife exactly when its strata and its units are the bootstrap's" {
   designs = stratified_designs()
   divisions = designs.map(((design, strata)) => (units_of(design), copy strata))
-  jackknives = designs.map(((design, _)) => {
-    var script = counting()
-    design.jackknife(_ => script.next())
-  })
+  jackknives = designs.map(((design, _)) => jackknife_in(design, 50.0, counting))
 
   for drawn, (design, _) in designs {
-    var rng = random.new(1), script = counting()
-    bootstrap = design.bootstrap(_ => script.next(), edit rng, replicates: 99)
+    bootstrap = bootstrap_in(design, 50.0, counting)
     for deleted, jackknife in jackknives {
       expect is_accepted(bootstrap, jackknife) == (divisions[drawn] == divisions[deleted])
     }

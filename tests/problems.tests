@@ -1,6 +1,7 @@
 import resample { Problem }
-import ./helpers { Script, mean, median }
+import ./helpers { mean, median }
 import ./results { bca, outcome_of }
+import ./scripted { jackknife_of_strata }
 
 test "each problem prints its own sentence" {
   (problem, sentence) = each(
@@ -64,9 +65,8 @@ test "a median's flat jackknife gets the same sentence, with or without strata" 
 type Level = Int where 0 <= it <= 1
 
 test "what a t interval's refusal says is true of the replicates" (levels: [Level; 4]) {
-  var script = Script.new(0.5, levels.map(level => F64(level)))
-  design = resample.singly([1, 2, 3, 4]).within_strata(record => record <= 2)
-  jackknife = design.jackknife(_ => script.next())
+  replicates = levels.map(level => F64(level))
+  jackknife = jackknife_of_strata(0.5, replicates[..2], replicates[2..])
 
   :refused(problem) = outcome_of(() => jackknife.t_interval()) else return
   sentence = "{problem}"

@@ -1,8 +1,9 @@
 // The jackknife's formulas for designs with strata.
 import random
-import resample { BlockKind, Design, Jackknife }
-import ./helpers { Script, difference, fingerprint, mean, numbered, split_means }
+import resample { BlockKind, Design }
+import ./helpers { difference, fingerprint, mean, numbered, split_means }
 import ./results { acceleration_of, degrees_of }
+import ./scripted { jackknife_of, jackknife_of_strata }
 import ./studies { Length, Scheme, Study }
 
 fn seven_records() -> Design<F64> {
@@ -148,49 +149,44 @@ test "records that only differ between strata have no error and no acceleration"
   expect bootstrap.bca_interval(jackknife) fails :no_variation
 }
 
-// It's of single records in two strata, which get these replicates.
-fn scripted(estimate: F64, first: [F64], second: [F64]) -> Jackknife {
-  var script = Script.new(estimate, first + second)
-  design = resample.singly(numbered(first.size + second.size)).within_strata(at => at < first.size)
-  design.jackknife(_ => script.next())
-}
-
 test "there's an acceleration unless each stratum's replicates count as equal" {
   (near, far) = (1.0 + 0.9e-12, 1.0 + 1.1e-12)
-  expect scripted(2.0, [1.0, 1.0, near], [4.0, 4.0 * near]).acceleration is none
-  expect scripted(2.0, [1.0, 1.0, far], [4.0, 4.0 * near]).acceleration is not none
-  expect scripted(2.0, [1.0, 1.0, near], [4.0, 4.0 * far]).acceleration is not none
+  expect jackknife_of_strata(2.0, [1.0, 1.0, near], [4.0, 4.0 * near]).acceleration is none
+  expect jackknife_of_strata(2.0, [1.0, 1.0, far], [4.0, 4.0 * near]).acceleration is not none
+  expect jackknife_of_strata(2.0, [1.0, 1.0, near], [4.0, 4.0 * far]).acceleration is not none
 }
 
 test "there are degrees of freedom unless each stratum's replicates count as equal" {
   (near, far) = (1.0 + 0.9e-12, 1.0 + 1.1e-12)
-  expect scripted(2.0, [1.0, 1.0, 1.0], [4.0, 4.0]).degrees_of_freedom is none
-  expect scripted(2.0, [1.0, 1.0, near], [4.0, 4.0 * near]).degrees_of_freedom is none
-  expect degrees_of(scripted(2.0, [1.0, 1.0, far], [4.0, 4.0])).is_near(2.0, 1e-14)
-  expect degrees_of(scripted(2.0, [1.0, 1.0, 1.0], [4.0, 4.0 * far])).is_near(1.0, 1e-14)
+  expect jackknife_of_strata(2.0, [1.0, 1.0, 1.0], [4.0, 4.0]).degrees_of_freedom is none
+  expect jackknife_of_strata(2.0, [1.0, 1.0, near], [4.0, 4.0 * near]).degrees_of_freedom is none
+  expect degrees_of(jackknife_of_strata(2.0, [1.0, 1.0, far], [4.0, 4.0])).is_near(2.0, 1e-14)
+  expect degrees_of(jackknife_of_strata(2.0, [1.0, 1.0, 1.0], [4.0, 4.0 * far])).is_near(1.0, 1e-14)
 }
 
 test "a stratum of huge equal replicates doesn't hide how another's tiny ones vary" {
   tiny = [1e-300, 2e-300, 6e-300]
-  var script = Script.new(0.0, tiny)
-  alone = resample.singly(tiny).jackknife(_ => script.next())
+  alone = jackknife_of(0.0, tiny)
 
-  jackknife = each(scripted(0.0, [1e300, 1e300], tiny), scripted(0.0, tiny, [1e300, 1e300]))
+  jackknife = each(
+    jackknife_of_strata(0.0, [1e300, 1e300], tiny),
+    jackknife_of_strata(0.0, tiny, [1e300, 1e300]),
+  )
   expect (jackknife.standard_error / alone.standard_error).is_near(1.0, 1e-14)
   expect acceleration_of(jackknife).is_near(acceleration_of(alone), 1e-14)
   expect degrees_of(jackknife).is_near(2.0, 1e-14)
 }
 
 test "the bias keeps its digits beside a large estimate, or large excesses that cancel" {
-  expect scripted(4e15, [4e15, 4e15 + 0.5], [4e15, 4e15]).bias == 0.25
-  expect scripted(0.0, [1e300, 1.0], [-1e300, 1.0]).bias == 1.0
+  expect jackknife_of_strata(4e15, [4e15, 4e15 + 0.5], [4e15, 4e15]).bias == 0.25
+  expect jackknife_of_strata(0.0, [1e300, 1.0], [-1e300, 1.0]).bias == 1.0
 }
 
 test "finite replicates of any size never give a NaN" (estimate: F64, a: List<F64>, b: List<F64>) {
   (first, second) = (a.filter(value => value.is_finite()), b.filter(value => value.is_finite()))
   if not estimate.is_finite() or first.size < 2 or second.size < 2 { return }
 
-  jackknife = scripted(estimate, first, second)
+  jackknife = jackknife_of_strata(estimate, first, second)
   expect jackknife.standard_error >= 0.0 and not jackknife.bias.is_nan()
   if jackknife.acceleration is some(acceleration) { expect acceleration.abs() <= 1.0 / 6.0 }
 
@@ -203,8 +199,8 @@ test "finite replicates of any size never give a NaN" (estimate: F64, a: List<F6
 
 test "the largest and the smallest replicates keep their acceleration and degrees of freedom" {
   size = each(F64.max_value(), (1.0).ldexp(-1074))
-  jackknife = scripted(0.0, [size, -size, -size], [0.0, 0.0, 0.0, size])
-  ordinary = scripted(0.0, [1.0, -1.0, -1.0], [0.0, 0.0, 0.0, 1.0])
+  jackknife = jackknife_of_strata(0.0, [size, -size, -size], [0.0, 0.0, 0.0, size])
+  ordinary = jackknife_of_strata(0.0, [1.0, -1.0, -1.0], [0.0, 0.0, 0.0, 1.0])
   expect acceleration_of(jackknife).is_near(acceleration_of(ordinary), 1e-14)
   expect degrees_of(jackknife).is_near(degrees_of(ordinary), 1e-14)
 }

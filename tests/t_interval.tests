@@ -1,8 +1,8 @@
 // The jackknife's t interval.
 import resample { BlockKind }
-import ./helpers { Script, difference, mean, numbered, plug_in_variance, split_means }
+import ./helpers { difference, mean, numbered, plug_in_variance, split_means }
 import ./results { degrees_of, ends }
-import ./scripted { jackknife_of }
+import ./scripted { jackknife_of, jackknife_of_strata }
 
 const five = [2.0, 4.0, 4.0, 5.0, 10.0]
 const first_list: List<F64> = [0.7, -1.6, -0.2, -1.2, -0.1, 3.4, 3.7, 0.8, 0.0, 2.0]
@@ -135,9 +135,8 @@ test "replicates that count as equal give no interval" {
 }
 
 test "replicates that only differ between strata give no interval" {
-  design = resample.singly(numbered(5)).within_strata(record => record < 3)
-  var script = Script.new(2.6, [3.0, 3.0, each(3.0, 3.0 + 1e-15), 2.0, 2.0])
-  expect design.jackknife(_ => script.next()).t_interval() fails :flat_jackknife
+  jackknife = jackknife_of_strata(2.6, [3.0, 3.0, each(3.0, 3.0 + 1e-15)], [2.0, 2.0])
+  expect jackknife.t_interval() fails :flat_jackknife
 }
 
 test "an interval that's too large for a float is refused" {

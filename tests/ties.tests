@@ -1,9 +1,9 @@
 // Which values of a statistic count as equal, and what follows when they do.
 import random
 import resample { Interval }
-import ./helpers { Script }
+import ./helpers { numbered }
 import ./results { has_ends, outcome_of }
-import ./scripted { bootstrap_of, jackknife_of }
+import ./scripted { bootstrap_in, bootstrap_of, jackknife_of }
 
 const trillion = 1_000_000_000_000
 
@@ -127,8 +127,8 @@ test "a jackknife that varies only by rounding keeps its replicates, but gives B
   expect jackknife.replicates == replicates and jackknife.acceleration is none
   expect jackknife.standard_error > 0.0 and jackknife.bias > 0.0
 
-  var rng = random.new(1), script = Script.new(0.3, List.filled_by(99, at => F64(at + 1) / 100.0))
-  bootstrap = resample.singly(replicates).bootstrap(_ => script.next(), edit rng, replicates: 99)
+  design = resample.singly(numbered(3))
+  bootstrap = bootstrap_in(design, 0.3, List.filled_by(99, at => F64(at + 1) / 100.0))
   expect bootstrap.bca_interval(jackknife) fails :flat_jackknife
   expect has_ends(bootstrap.percentile_interval(0.8), 0.1, 0.9, 1e-15)
 }
