@@ -2,6 +2,7 @@
 // right. This checks the methods themselves, where the other tests check their formulas.
 import random
 import resample { Design }
+import ./examples { Patient, arm_difference }
 import ./helpers { mean }
 
 const studies = 300
@@ -65,16 +66,10 @@ test "a correlated series can't be resampled singly" {
   expect coverage((edit rng) => resample.singly(correlated_series(edit rng))).all(is_far_too_low)
 }
 
-// Ten hospitals' outcomes, of which the even ones are in one arm. The arms don't really differ.
-fn small_trial(edit rng: random.Rng) -> Design<(Int, F64)> {
-  hospitals = List.filled_by(10, number => (number % 2, rng.normal()))
-  resample.singly(hospitals).within_strata(((arm, _)) => arm)
-}
-
-fn arm_difference(hospitals: [(Int, F64)]) -> F64 {
-  (first, second) =
-    (hospitals.filter(((arm, _)) => arm == 0), hospitals.filter(((arm, _)) => arm == 1))
-  mean(second.map(((_, outcome)) => outcome)) - mean(first.map(((_, outcome)) => outcome))
+// Ten hospitals with one patient each, and the arms as strata. The arms don't really differ.
+fn small_trial(edit rng: random.Rng) -> Design<Patient> {
+  patients = List.filled_by(10, hospital => Patient { hospital, outcome: rng.normal() })
+  resample.singly(patients).within_strata(patient => patient.arm())
 }
 
 test "with five units in each stratum, 95% intervals hold the truth about 89% of the time" {

@@ -1,6 +1,7 @@
 // The units, resamples and refusals of designs with strata.
 import random
 import resample { BlockKind, Design }
+import ./examples { series_in_blocks }
 import ./helpers { fingerprint, numbered }
 import ./studies { Arm, Study, Ward, units_of }
 
@@ -61,11 +62,6 @@ test "pairs in two strata" {
     resample.in_pairs([3, 8, 5, 6, 4, 7], [4, 9, 9, 11, 4, 9]).within_strata(pair => pair.0 >= 6)
   var rng = random.new(1)
   expect design.draw(edit rng) == [(4, 4), (5, 9), (5, 9), (6, 11), (7, 9), (8, 9)]
-}
-
-fn series_in_blocks(length: Int, kind: BlockKind) -> Design<Int> {
-  resample.in_blocks([1, 2, 3, 101, 102, 103, 104, 110, 4, 5, 6, 14], length, kind)
-    .within_strata(record => record > 100)
 }
 
 test "circular blocks wrap around within their stratum" {

@@ -1,23 +1,13 @@
 // Bootstraps and intervals of designs with strata.
 import random
 import resample { Bootstrap, Design }
+import ./examples { arm_difference, hospital_trial }
 import ./helpers { difference, fingerprint, mean, numbered }
 import ./results { ends, outcome_of }
 import ./studies { Study }
 
-data Patient { hospital: Int, outcome: F64 }
-
-fn Patient.arm(self) -> Int { @hospital % 2 }
-
-fn arm_difference(patients: [Patient]) -> F64 {
-  mean(patients.filter(patient => patient.arm() == 1).map(patient => patient.outcome))
-    - mean(patients.filter(patient => patient.arm() == 0).map(patient => patient.outcome))
-}
-
 test "a trial with five hospitals in each arm needs its arms as strata" {
-  patients =
-    List.filled_by(47, i => Patient { hospital: i % 10, outcome: F64((i % 10).pow(2) + i % 3) })
-  plain = resample.by_cluster(patients, patient => patient.hospital)
+  plain = hospital_trial()
   var rng = random.new(2027)
   expect plain.bootstrap(arm_difference, edit rng) fails :replicate_not_finite(324)
 

@@ -1,6 +1,7 @@
 // The jackknife's formulas for designs with strata.
 import random
 import resample { BlockKind, Design }
+import ./examples { series_difference, series_in_blocks }
 import ./helpers { difference, fingerprint, mean, numbered, split_means }
 import ./results { acceleration_of, degrees_of }
 import ./scripted { jackknife_of, jackknife_of_strata }
@@ -53,9 +54,7 @@ test "a difference of means in each kind of block" {
     (BlockKind.disjoint, "2.609788", "-0.003838"),
   )
 
-  series = [1, 2, 3, 101, 102, 103, 104, 110, 4, 5, 6, 14].map(record => F64(record))
-  design = resample.in_blocks(series, 2, kind).within_strata(record => record > 100.0)
-  jackknife = design.jackknife(sample => difference(sample, 100.0))
+  jackknife = series_in_blocks(2, kind).jackknife(series_difference)
   expect jackknife.standard_error.to_fixed(6) == standard_error
   expect acceleration_of(jackknife).to_fixed(6) == acceleration
 }

@@ -1,19 +1,13 @@
 // The jackknife's t interval.
 import resample { BlockKind }
-import ./helpers { difference, mean, numbered, plug_in_variance, split_means }
+import ./examples { Patient, arm_difference, hospital_trial, series_difference, series_in_blocks }
+import ./helpers { mean, numbered, plug_in_variance, split_means }
 import ./results { degrees_of, ends }
 import ./scripted { jackknife_of, jackknife_of_strata }
 
 const five = [2.0, 4.0, 4.0, 5.0, 10.0]
 const first_list: List<F64> = [0.7, -1.6, -0.2, -1.2, -0.1, 3.4, 3.7, 0.8, 0.0, 2.0]
 const second_list: List<F64> = [1.9, 0.8, 1.1, 0.1, -0.1, 4.4, 5.5, 1.6, 4.6, 3.4]
-
-data Outcome { is_in_b: Bool, value: F64, hospital: Int = 0 }
-
-fn b_less_a(outcomes: [Outcome]) -> F64 {
-  mean(outcomes.filter(outcome => outcome.is_in_b).map(outcome => outcome.value))
-    - mean(outcomes.filter(outcome => not outcome.is_in_b).map(outcome => outcome.value))
-}
 
 test "a mean gets the textbook's interval, with no further evaluation" {
   var evaluations = 0
@@ -61,10 +55,10 @@ test "pairs get the paired t interval" {
 }
 
 test "two strata of single records get Welch's interval" {
-  outcomes = first_list.map(value => Outcome { is_in_b: false, value })
-    + second_list.map(value => Outcome { is_in_b: true, value })
-  jackknife =
-    resample.singly(outcomes).within_strata(outcome => outcome.is_in_b).jackknife(b_less_a)
+  patients = first_list.map(outcome => Patient { hospital: 0, outcome })
+    + second_list.map(outcome => Patient { hospital: 1, outcome })
+  design = resample.singly(patients).within_strata(patient => patient.arm())
+  jackknife = design.jackknife(arm_difference)
   expect degrees_of(jackknife).to_fixed(5) == "17.77647"
   expect ends(jackknife.t_interval(), 5) == "-0.20548 to 3.36548"
 }
@@ -83,17 +77,12 @@ test "an overall mean of small strata gets the textbook's error once their weigh
 }
 
 test "hospitals, with and without strata" {
-  patients = List.filled_by(47, i => {
-    hospital = i % 10
-    Outcome { is_in_b: hospital % 2 == 1, value: F64(hospital * hospital + i % 3), hospital }
-  })
-
-  design = resample.by_cluster(patients, patient => patient.hospital)
-  plain = design.jackknife(b_less_a)
+  design = hospital_trial()
+  plain = design.jackknife(arm_difference)
   expect plain.degrees_of_freedom == 9.0
   expect ends(plain.t_interval(), 4) == "-33.7202 to 49.4013"
 
-  stratified = design.within_strata(patient => patient.is_in_b).jackknife(b_less_a)
+  stratified = design.within_strata(patient => patient.arm()).jackknife(arm_difference)
   expect degrees_of(stratified).to_fixed(5) == "7.58942"
   expect ends(stratified.t_interval(), 4) == "-32.4736 to 48.1547"
 }
@@ -118,9 +107,7 @@ test "a difference of means in each kind of block, within strata" {
     (BlockKind.disjoint, "4.8194", "92.2150 to 105.7850"),
   )
 
-  series = [1, 2, 3, 101, 102, 103, 104, 110, 4, 5, 6, 14].map(record => F64(record))
-  design = resample.in_blocks(series, 2, kind).within_strata(record => record > 100.0)
-  jackknife = design.jackknife(sample => difference(sample, 100.0))
+  jackknife = series_in_blocks(2, kind).jackknife(series_difference)
   expect degrees_of(jackknife).to_fixed(4) == expected_degrees
   expect ends(jackknife.t_interval(), 4) == expected_ends
 }
