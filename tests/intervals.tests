@@ -90,6 +90,18 @@ test "records that are all alike give no interval" {
   expect bootstrap.bca_interval(design.jackknife(mean)) fails :no_variation
 }
 
+test "only BCa has refusals that come before a confidence that's out of range" {
+  var rng = random.new(2027)
+  design = resample.singly([3.0, 3.0, 3.0])
+  bootstrap = design.bootstrap(mean, edit rng)
+  expect bootstrap.percentile_interval(95.0) fails :confidence_out_of_range
+  expect bootstrap.bias_corrected_interval(95.0) fails :confidence_out_of_range
+  expect bootstrap.bca_interval(design.jackknife(mean), 95.0) fails :no_variation
+
+  of_square = design.jackknife(sample => mean(sample).powi(2))
+  expect bootstrap.bca_interval(of_square, 95.0) fails :mismatched_jackknife
+}
+
 test "replicates that vary get an interval, even one of no width" {
   ratings = [(1.0, 5), (2.0, 10), (3.0, 20), (4.0, 10), (5.0, 5)].flat_map(
     ((rating, count)) => List.filled(count, rating)

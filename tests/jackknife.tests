@@ -21,6 +21,13 @@ test "removing the bias from the plug-in variance gives the unbiased one" {
   expect (jackknife.estimate - jackknife.bias).is_near(jackknife.estimate * 26.0 / 25.0, 1e-10)
 }
 
+test "a total gets a large bias, though it has none, since each replicate lacks a record" {
+  jackknife = resample.singly([2.0, 4.0, 4.0, 5.0, 10.0]).jackknife(sample => sample.sum())
+  expect jackknife.estimate == 25.0
+  expect jackknife.standard_error.to_fixed(5) == "5.36656"
+  expect jackknife.bias.to_fixed(5) == "-20.00000"
+}
+
 test "without strata, there's one degree of freedom fewer than the units that cover the records" {
   records = numbered(10)
   (design, degrees) = each(

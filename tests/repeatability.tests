@@ -1,6 +1,6 @@
 import random
 import resample { Design }
-import ./helpers { fingerprint, plug_in_variance, spatial_scores }
+import ./helpers { fingerprint, mean, plug_in_variance, spatial_scores }
 
 type Scheme = singly | clusters | circular | moving | disjoint
 
@@ -80,4 +80,17 @@ test "so do draws, replicates, standard errors and t intervals, with and without
     == [829153836.0, 306239880.0, 800290225.0, 543887077.0, 142906364.0]
   expect designs.map(design => digest(design.within_strata(score => score < 30.0)))
     == [857985796.0, 252192433.0, 407326202.0, 136582123.0, 804229451.0]
+}
+
+test "so does each of the jackknife's formulas, with and without strata" {
+  plain = resample.in_blocks([2.0, 4.0, 4.0, 5.0, 10.0, 21.0, 22.0, 26.0, 37.0], 2, :moving)
+  stratified = plain.within_strata(record => record < 20.0)
+  (design, standard_error, bias, acceleration, degrees) = each(
+    (plain, 153.13564824343587, 47.323522927689595, 0.02106714824312056, 3.5),
+    (stratified, 33.58146599528283, 34.64506172839507, 0.04752965569766653, 2.0161791847492103),
+  )
+
+  jackknife = design.jackknife(sample => mean(sample) * mean(sample))
+  expect jackknife.standard_error == standard_error and jackknife.bias == bias
+  expect jackknife.acceleration == acceleration and jackknife.degrees_of_freedom == degrees
 }

@@ -105,6 +105,14 @@ test "a cluster in two strata is refused, before a stratum that's too small" {
   expect clustered("12344", "ABCCD") fails :cluster_in_two_strata(4)
 }
 
+test "strata may cut across disjoint blocks, but not across clusters of the same records" {
+  design = resample.in_blocks(numbered(8), 2, :disjoint).within_strata(record => record % 2)
+  expect design.unit_count() == 4
+  expect design.without(0) == [1, 3, 4, 5, 6, 7]
+  expect design.without(3) == [0, 1, 2, 3, 4, 6]
+  expect clustered("11223344", "ABABABAB") fails :cluster_in_two_strata(1)
+}
+
 test "the first stratum with fewer than two units is refused" {
   expect clustered("1233", "AABB") fails :stratum_too_small(2)
   expect resample.singly(numbered(5)).within_strata(at => "AABCA"[at]) fails :stratum_too_small(2)
@@ -121,6 +129,22 @@ test "new strata replace a design's old ones" (start: Study) {
 
   merged = study.plain(study.records()).within_strata(record => study.arm(record) == :b)
   expect units_of(merged.within_strata(record => study.arm(record))) == units_of(design)
+}
+
+test "blocks keep their kind when their strata are replaced" {
+  (kind, units, first_draw, units_in_one) = each(
+    (BlockKind.circular, 12, [2, 3, 0, 1, 4, 10, 11, 9, 10, 9, 10, 10], 12),
+    (BlockKind.moving, 10, [2, 3, 0, 1, 3, 9, 10, 8, 9, 9, 10, 9], 11),
+    (BlockKind.disjoint, 7, [2, 3, 0, 1, 4, 9, 10, 9, 10, 9, 10, 11], 6),
+  )
+
+  design = resample.in_blocks(numbered(12), 2, kind)
+    .within_strata(record => record % 3)
+    .within_strata(record => record < 5)
+  var rng = random.new(2027)
+  expect design.unit_count() == units
+  expect design.draw(edit rng) == first_draw
+  expect design.within_strata(_ => 0).unit_count() == units_in_one
 }
 
 data Request { run: Str, route: Str }

@@ -23,6 +23,16 @@ test "a trial with five hospitals in each arm needs its arms as strata" {
   expect ends(bootstrap.bca_interval(jackknife), 4) == "-22.8587 to 39.7008"
 }
 
+test "without strata, that trial has to skip the resamples that lack an arm" {
+  design = hospital_trial()
+  var rng = random.new(2027)
+  bootstrap = design.bootstrap(arm_difference, edit rng, if_not_finite: :skip)
+  jackknife = design.jackknife(arm_difference)
+  expect bootstrap.skipped == 24 and bootstrap.standard_error.to_fixed(5) == "17.19794"
+  expect ends(bootstrap.percentile_interval(), 5) == "-24.92552 to 42.45479"
+  expect ends(bootstrap.bca_interval(jackknife), 5) == "-23.84689 to 43.86017"
+}
+
 fn gap(records: [F64]) -> F64 { difference(records, 10.0) }
 
 test "BCa needs the bootstrap's strata, whatever they're called" {

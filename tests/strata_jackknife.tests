@@ -203,3 +203,12 @@ test "the largest and the smallest replicates keep their acceleration and degree
   expect acceleration_of(jackknife).is_near(acceleration_of(ordinary), 1e-14)
   expect degrees_of(jackknife).is_near(degrees_of(ordinary), 1e-14)
 }
+
+test "a replicate that isn't finite is reported by its unit's number, and not by a position" {
+  design = resample.singly(numbered(4)).within_strata(record => record % 2)
+  expect design.jackknife(sample => if sample.has(1) {
+    1.0
+  } else {
+    F64.nan()
+  }) fails :replicate_not_finite(2)
+}
