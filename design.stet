@@ -13,13 +13,6 @@ pub type Design<T: Copy> {
   claim @unit_count() >= 2 and @units.fit(@records)
   claim if @strata is some(strata) { strata.divide(@records) }
 
-// What a result keeps of its design, so that BCa can tell whether two results have the same strata
-// and units.
-type Layout =
-  | whole(Division)
-  // The number of each record's stratum, and each stratum's units.
-  | stratified(Frozen<List<Int>>, List<Division>)
-
 pub type BlockKind =
   // A block starts at every record, and may wrap around to the first. All records count equally.
   | circular
@@ -150,14 +143,6 @@ fn Design.leave_out_next(self, unit: Int, edit rest: List<T>) {
   } else {
     @units.leave_out_next(@records, unit, edit rest)
   }
-}
-
-fn Design.layout(self) -> Layout {
-  strata = @strata else return :whole(@units.division(@records.size))
-  :stratified(
-    strata.labels,
-    strata.list.map(stratum => stratum.units.division(stratum.records.size)),
-  )
 }
 
 // Returns the statistic of the original records.

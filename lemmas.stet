@@ -17,40 +17,40 @@ internal proof fn drawn_equally_often(
   require 0 <= a < keys.size, 0 <= b < keys.size, keys[a] == keys[b]
   claim sample.count_of(a) == sample.count_of(b)
 
-  if design.units is :clustered(grouping, _) {
+  if design.units is :clustered(clusters, _) {
     prove every picks: List<Int> {
       if design.units.is_made_of(design.records, sample, picks) {
         sample.count_of(a) == sample.count_of(b)
       }
     } by {
-      drawn_once_per_pick(grouping, design.records, picks, a)
-      drawn_once_per_pick(grouping, design.records, picks, b)
+      drawn_once_per_pick(clusters, design.records, picks, a)
+      drawn_once_per_pick(clusters, design.records, picks, b)
     }
   }
 }
 
-proof fn drawn_once_per_pick(grouping: Clusters<Int>, records: [Int], picks: [Int], record: Int) {
+proof fn drawn_once_per_pick(clusters: Clusters<Int>, records: [Int], picks: [Int], record: Int) {
   require records == range_list(0, records.size),
-    grouping.divides(records),
+    clusters.divides(records),
     0 <= record < records.size
-  require every pick in picks { 0 <= pick < grouping.members.size }
-  claim picks.flat_map(pick => grouping.members[pick]).count_of(record)
-    == picks.count_of(grouping.labels[record])
+  require every pick in picks { 0 <= pick < clusters.members.size }
+  claim picks.flat_map(pick => clusters.members[pick]).count_of(record)
+    == picks.count_of(clusters.labels[record])
 
   if picks.last() is some(last) {
-    drawn_once_per_pick(grouping, records, picks[..picks.size - 1], record)
-    once_in_its_cluster(records, grouping.labels, last, record)
+    drawn_once_per_pick(clusters, records, picks[..picks.size - 1], record)
+    once_in_its_cluster(records, clusters.labels, last, record)
   }
 }
 
 proof fn once_in_its_cluster(records: [Int], labels: [Int], label: Int, record: Int) {
   require records == range_list(0, records.size), labels.size <= records.size, record >= 0
-  claim clusters.with_label(records, labels, label).count_of(record)
+  claim with_label(records, labels, label).count_of(record)
     == if record < labels.size and labels[record] == label { 1 } else { 0 }
 
   if labels.last() is some(last) {
     once_in_its_cluster(records, labels[..labels.size - 1], label, record)
-    clusters.one_more_label(records, labels[..labels.size - 1], last, label)
+    one_more_label(records, labels[..labels.size - 1], last, label)
   }
 }
 

@@ -21,14 +21,14 @@ pub module
 import math
 import random
 import ./blocks
-import ./clusters { Clusters }
+import ./clusters { Clusters, one_more_label, with_label, without_label }
 import ./moments
 import ./normal
 import ./quantiles { Ascending }
 import ./student
 import ./ties
 
-part design, units, strata, bootstrap, jackknife, intervals
+part design, units, strata, bootstrap, jackknife, intervals, matching
 part terms, strata_terms, interval_terms, lemmas, strata_lemmas
 
 // Why the data can't give an answer. Two values of a statistic count as equal, or tie, if they

@@ -241,12 +241,12 @@ internal proof fn drawn_equally_often_in_strata(
           and range_list(0, strata.labels.size)[b] == b
       }
 
-      if stratum.units is :clustered(grouping, _) {
-        prove every cluster, group in grouping.members {
+      if stratum.units is :clustered(clusters, _) {
+        prove every cluster, group in clusters.members {
           group.count_of(a) == group.count_of(b)
         } by {
-          once_if_labeled(stratum.records, grouping.labels, cluster, a)
-          once_if_labeled(stratum.records, grouping.labels, cluster, b)
+          once_if_labeled(stratum.records, clusters.labels, cluster, a)
+          once_if_labeled(stratum.records, clusters.labels, cluster, b)
         }
       }
     }
@@ -258,13 +258,13 @@ internal proof fn drawn_equally_often_in_strata(
 }
 
 spec fn Units.keep_together(self, a: T, b: T) -> Bool {
-  self is :clustered(grouping, _)
-    and every group in grouping.members { group.count_of(a) == group.count_of(b) }
+  self is :clustered(clusters, _)
+    and every group in clusters.members { group.count_of(a) == group.count_of(b) }
 }
 
 proof fn once_if_labeled(records: [Int], labels: [Int], label: Int, record: Int) {
   require is_ascending(records), labels.size <= records.size
-  claim clusters.with_label(records, labels, label).count_of(record)
+  claim with_label(records, labels, label).count_of(record)
     == if any at in 0..labels.size { records[at] == record and labels[at] == label } {
       1
     } else {
@@ -273,7 +273,7 @@ proof fn once_if_labeled(records: [Int], labels: [Int], label: Int, record: Int)
 
   if labels.last() is some(last) {
     once_if_labeled(records, labels[..labels.size - 1], label, record)
-    clusters.one_more_label(records, labels[..labels.size - 1], last, label)
+    one_more_label(records, labels[..labels.size - 1], last, label)
   }
 }
 
@@ -283,7 +283,7 @@ proof fn together_in_each_stratum(strata: Strata<Int>, sample: [Int], count: Int
   require every stratum in strata.list { stratum.units.keep_together(a, b) }
   claim sample.count_of(a) == sample.count_of(b)
 
-  if count > 0 and strata.list[count - 1].units is :clustered(grouping, _) {
+  if count > 0 and strata.list[count - 1].units is :clustered(clusters, _) {
     last = strata.list[count - 1]
     prove every cut in 0..=sample.size {
       if strata.is_resample(sample[..cut], count - 1)
@@ -297,20 +297,20 @@ proof fn together_in_each_stratum(strata: Strata<Int>, sample: [Int], count: Int
           sample[cut..].count_of(a) == sample[cut..].count_of(b)
         }
       } by {
-        together_in_each_pick(grouping, picks, a, b)
+        together_in_each_pick(clusters, picks, a, b)
       }
     }
   }
 }
 
-proof fn together_in_each_pick(grouping: Clusters<Int>, picks: [Int], a: Int, b: Int) {
-  require every group in grouping.members { group.count_of(a) == group.count_of(b) }
-  require every pick in picks { 0 <= pick < grouping.members.size }
+proof fn together_in_each_pick(clusters: Clusters<Int>, picks: [Int], a: Int, b: Int) {
+  require every group in clusters.members { group.count_of(a) == group.count_of(b) }
+  require every pick in picks { 0 <= pick < clusters.members.size }
 
-  spec sample = picks.flat_map(pick => grouping.members[pick])
+  spec sample = picks.flat_map(pick => clusters.members[pick])
   claim sample.count_of(a) == sample.count_of(b)
 
   if picks.size > 0 {
-    together_in_each_pick(grouping, picks[..picks.size - 1], a, b)
+    together_in_each_pick(clusters, picks[..picks.size - 1], a, b)
   }
 }

@@ -42,9 +42,9 @@ spec fn Design.would_divide(self, positions: [Int], units: Units<T>) -> Bool {
 
 // Some cluster has two records whose keys differ.
 pub spec fn Design.splits_a_cluster<T: Copy, K: Exact + Equal>(self, keys: [K]) -> Bool {
-  @units is :clustered(grouping, none) and any a in 0..keys.size {
+  @units is :clustered(clusters, none) and any a in 0..keys.size {
     any b in 0..keys.size {
-      grouping.labels[a] == grouping.labels[b] and keys[a] != keys[b]
+      clusters.labels[a] == clusters.labels[b] and keys[a] != keys[b]
     }
   }
 }
@@ -152,7 +152,7 @@ spec fn Stratum.is_in_unit(self, position: Int, unit: Int) -> Bool {
 spec fn Units.is_in_unit(self, position: Int, record_count: Int, unit: Int) -> Bool {
   match self {
     :single(_) => position == unit
-    :clustered(grouping, _) => grouping.labels.get(position) == unit
+    :clustered(clusters, _) => clusters.labels.get(position) == unit
     :overlapping(shape) => blocks.is_in_block(position, record_count, shape.length, unit)
   }
 }

@@ -76,7 +76,7 @@ fn Design.next_resample(self, rng: random.Rng) -> List<T> {
 spec fn Units.fit(self, records: [T]) -> Bool {
   @count() >= 2 and match self {
     :single(count) => count == records.size
-    :clustered(grouping, length) => grouping.divides(records) and (length else 1) >= 1
+    :clustered(clusters, length) => clusters.divides(records) and (length else 1) >= 1
     :overlapping(shape) =>
       1 <= shape.length and 2 * shape.length <= records.size and shape.count <= records.size
   }
@@ -95,7 +95,7 @@ spec fn Units.group_by<T: Copy, K: Exact + Equal>(self, keys: [K]) -> Bool {
 spec fn Units.deleted_by_hand(self, records: [T], unit: Int) -> [T] {
   match self {
     :single(_) => blocks.outside_block(records, 1, unit)
-    :clustered(grouping, _) => clusters.without_label(records, grouping.labels, unit)
+    :clustered(clusters, _) => without_label(records, clusters.labels, unit)
     :overlapping(shape) => blocks.outside_block(records, shape.length, unit)
   }
 }
@@ -110,9 +110,9 @@ spec fn Units.is_made_of(self, records: [T], sample: [T], picks: [Int]) -> Bool 
   size = records.size
   (every pick in picks { 0 <= pick < @count() }) and match self {
     :single(_) => picks.size == size and identical(sample, picks.map(pick => records[pick]))
-    :clustered(grouping, _) => picks.size == grouping.members.size
-      and grouping.divides(records)
-      and identical(sample, picks.flat_map(pick => grouping.members[pick]))
+    :clustered(clusters, _) => picks.size == clusters.members.size
+      and clusters.divides(records)
+      and identical(sample, picks.flat_map(pick => clusters.members[pick]))
     :overlapping(shape) => sample.size == size
       and picks.size * shape.length >= size
       and every at, record in sample {
@@ -128,7 +128,7 @@ spec fn Units.is_made_of(self, records: [T], sample: [T], picks: [Int]) -> Bool 
 spec fn Units.pick_count(self, record_count: Int) -> Int {
   match self {
     :single(_) => record_count
-    :clustered(grouping, _) => grouping.members.size
+    :clustered(clusters, _) => clusters.members.size
     :overlapping(shape) => (record_count + shape.length - 1) / shape.length
   }
 }

@@ -13,16 +13,6 @@ type Units<T: Copy> =
 // A block of `length` records starts at each of the first `count` positions.
 type Blocks { length: Int, count: Int }
 
-// Which records are in each unit. It doesn't say how the units were made, so single records are the
-// same as blocks or clusters of one.
-data Division { record_count: Int, unit_count: Int, grouping: Grouping }
-
-type Grouping =
-  // Each unit is this many consecutive records, from the position that's its number.
-  | runs(Int)
-  // The number of each record's unit.
-  | labeled(Frozen<List<Int>>)
-
 fn Units.count(self) -> Int {
   match self {
     :single(count) => count
@@ -106,17 +96,6 @@ fn Units.leave_out_next(self, records: [T], unit: Int, edit rest: List<T>) {
     :clustered(_, _) => rest = @without(records, unit)
     :overlapping(shape) => blocks.slide(records, shape.length, unit, edit rest)
   }
-}
-
-fn Units.division(self, record_count: Int) -> Division {
-  grouping: Grouping = match self {
-    :single(_) => :runs(1)
-    :clustered(clusters, _) if clusters.members.size == record_count => :runs(1)
-    :clustered(clusters, _) => :labeled(clusters.labels)
-    :overlapping(shape) => :runs(shape.length)
-  }
-
-  Division { record_count, unit_count: @count(), grouping }
 }
 
 fn Units.per_resample(self, record_count: Int) -> Int {
