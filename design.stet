@@ -105,7 +105,7 @@ fn by_keys<T: Copy, K: Key + Copy>(records: [T], keys: [K], block_length: Int?) 
 
 // The number of different units that can be drawn or left out.
 pub fn Design.unit_count(self) -> Int {
-  if @strata is some(strata) { strata.start(strata.list.size) } else { @units.count() }
+  if @strata is some(strata) { strata.first_unit(strata.list.size) } else { @units.count() }
 }
 
 // Returns one resample, whose units are drawn with replacement. With strata, it's a resample of

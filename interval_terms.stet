@@ -25,7 +25,7 @@ pub spec fn Bootstrap.is_quantile(self, value: F64, level: F64) -> Bool {
     and @rank_of(level) < F64(@replicates.count(replicate => replicate <= value) + 1)
 }
 
-// The least replicate has rank 1. Skipped resamples have none.
+// The least replicate has rank 1. Skipped resamples have none. This is the spec of `compute_rank`.
 pub spec fn Bootstrap.rank_of(self, level: F64) -> F64 {
   (level * (F64(@replicates.size) + 1.0)).round_to(9)
 }
@@ -35,7 +35,8 @@ pub spec fn Bootstrap.reaches(self, level: F64) -> Bool {
   1.0 <= @rank_of(level) <= F64(@replicates.size)
 }
 
-// The least and the greatest of the values don't count as equal.
+// The least and the greatest of the values don't count as equal. The code asks the opposite, by
+// `ties.are_all_tied`.
 pub spec fn vary(values: [F64]) -> Bool {
   values.min() is some(least)
     and values.max() is some(greatest)
@@ -111,7 +112,8 @@ pub spec fn Bootstrap.share_below(self) -> F64 {
   (below + tied / 2.0) / F64(@replicates.size)
 }
 
-// Two values of a statistic differ by at most 1e-12 times the larger of their absolute values.
+// Two values of a statistic differ by at most 1e-12 times the larger of their absolute values. This
+// is the spec of `ties.is_tie`.
 pub spec fn count_as_equal(a: F64, b: F64) -> Bool { (a - b).abs() * 1e12 <= max(a.abs(), b.abs()) }
 
 pub spec fn is_clearly_below(a: F64, b: F64) -> Bool { a < b and not count_as_equal(a, b) }

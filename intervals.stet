@@ -152,8 +152,8 @@ fn Bootstrap.interval_between(self, low_level: F64, high_level: F64) -> Interval
   claim if succeeds { @encloses(result) }
   claim if succeeds { @has_ends_at(result, (low_level, high_level)) }
 
-  low_rank = @rank_for(low_level)
-  high_rank = @rank_for(high_level)
+  low_rank = @compute_rank(low_level)
+  high_rank = @compute_rank(high_level)
   ascending = Ascending.of(@replicates)
   low = ascending.at(low_rank)
   high = ascending.at(high_rank)
@@ -165,8 +165,8 @@ fn Bootstrap.interval_between(self, low_level: F64, high_level: F64) -> Interval
 }
 
 // Returns where a quantile lies among the sorted replicates, from 1 for the least. On average, the
-// kth of B replicates has k / (B + 1) of the distribution below it.
-fn Bootstrap.rank_for(self, level: F64) -> F64 fails Problem {
+// kth of B replicates has k / (B + 1) of the distribution below it. Its spec is `rank_of`.
+fn Bootstrap.compute_rank(self, level: F64) -> F64 fails Problem {
   claim if succeeds { 1.0 <= result <= F64(@replicates.size) }
   claim if succeeds {
     result == @rank_of(level) or result == @rank_of(level).round()

@@ -111,18 +111,18 @@ fn Summary.of(replicates: [F64], estimate: F64, units: F64) -> Summary {
 // stratum's units for another's. For one stratum these would be the formulas above, but for
 // rounding.
 fn Summary.within<T: Copy>(strata: Strata<T>, replicates: [F64], estimate: F64) -> Summary {
-  require replicates.size == strata.start(strata.list.size)
+  require replicates.size == strata.first_unit(strata.list.size)
   claim result.acceleration is none or (vary(replicates) and strata.vary_within(replicates))
   claim (result.degrees_of_freedom is not none)
     == (vary(replicates) and strata.vary_within(replicates))
 
   groups = List.filled_by(
     strata.list.size,
-    number => replicates[strata.start(number)..strata.ends[number]],
+    number => replicates[strata.first_unit(number)..strata.ends[number]],
   )
   prove every number, end in strata.ends {
-    0 <= strata.first_unit(number) <= end <= replicates.size
-      and identical(groups[number], replicates[strata.first_unit(number)..end])
+    0 <= strata.first_unit_spec(number) <= end <= replicates.size
+      and identical(groups[number], replicates[strata.first_unit_spec(number)..end])
   }
 
   (central, exponent) = moments.of_groups(groups)

@@ -70,7 +70,12 @@ internal proof fn layout_decides_units(a: Design<Int>, b: Design<Int>) {
     } by {
       number = first.owner(unit)
       prove 0 <= number < first.list.size and number == second.owner(unit)
-      same_kept(first.list[number], second.list[number], a.records, unit - first.first_unit(number))
+      same_kept(
+        first.list[number],
+        second.list[number],
+        a.records,
+        unit - first.first_unit_spec(number),
+      )
     }
   }
 }

@@ -58,7 +58,8 @@ pub fn of_groups(groups: [[F64]]) -> (List<Central>, Int) {
   all = groups.map(values => Deviations.of(values))
 
   // A group of equal values mustn't set the unit, or large ones would hide how the others vary.
-  exponent = all.filter_map(group => if group.vary() { group.exponent } else { none }).max() else 0
+  exponents = all.filter_map(group => if group.are_all_zero() { none } else { group.exponent })
+  exponent = exponents.max() else 0
   central = all.map(group => Central {
     square: group.mean_power(2).ldexp(2 * (group.exponent - exponent)),
     cube: group.mean_power(3).ldexp(3 * (group.exponent - exponent)),
@@ -85,7 +86,7 @@ fn Deviations.of(values: [F64]) -> Deviations {
   Deviations { scaled: offsets.map(offset => offset - mean), exponent }
 }
 
-fn Deviations.vary(self) -> Bool { @scaled.any(deviation => deviation != 0.0) }
+fn Deviations.are_all_zero(self) -> Bool { @scaled.all(deviation => deviation == 0.0) }
 
 fn Deviations.mean_power(self, power: Int) -> F64 {
   math.exact_sum(@scaled.map(deviation => deviation.powi(power))) / F64(@scaled.size)

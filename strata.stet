@@ -139,19 +139,19 @@ fn Design.alone(self, positions: [Int]) -> Design<T> fails Problem {
 }
 
 // The number of a stratum's first unit.
-fn Strata.start(self, number: Int) -> Int {
+fn Strata.first_unit(self, number: Int) -> Int {
   if number == 0 { 0 } else { @ends[number - 1] }
 }
 
 // Returns the number of a unit's stratum, and the number that the unit has within it.
 fn Strata.locate(self, unit: Int) -> (Int, Int) {
-  require 0 <= unit < @start(@list.size)
+  require 0 <= unit < @first_unit(@list.size)
   claim never panics
-  claim result.0 == @owner(unit) and result.1 == unit - @first_unit(result.0)
+  claim result.0 == @owner(unit) and result.1 == unit - @first_unit_spec(result.0)
   claim 0 <= result.0 < @list.size and unit < @ends[result.0]
 
   number = @ends.find_where(end => unit < end) else panic("every unit is in a stratum")
-  (number, unit - @start(number))
+  (number, unit - @first_unit(number))
 }
 
 fn Strata.draw(self, edit rng: random.Rng) -> List<T> {
@@ -176,7 +176,7 @@ fn Strata.draw(self, edit rng: random.Rng) -> List<T> {
 
 // The records of all the strata keep their original order, since a statistic may depend on it.
 fn Strata.without(self, records: [T], unit: Int) -> List<T> {
-  require records.size == @labels.size, 0 <= unit < @start(@list.size)
+  require records.size == @labels.size, 0 <= unit < @first_unit(@list.size)
   claim never panics
   claim identical(result, @deleted_by_hand(records, unit))
 
@@ -192,7 +192,7 @@ fn Strata.without(self, records: [T], unit: Int) -> List<T> {
       if other >= at {
         next <= place
       } else {
-        place < next or not stratum.units.is_in_unit(other, stratum.positions.size, own_unit)
+        place < next or not stratum.units.holds_spec(own_unit, other, stratum.positions.size)
       }
     }
 

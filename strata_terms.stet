@@ -1,4 +1,5 @@
-// The terms in which the claims about strata are written. None of this is run.
+// The terms in which the claims about strata are written. None of this is run. terms.stet explains
+// the names that end in `_spec`.
 
 part of resample
 
@@ -115,10 +116,13 @@ spec fn Strata.after_strata(self, rng: random.Rng, count: Int) -> random.Rng {
   if not (1 <= count <= @list.size) { return rng }
 
   last = @list[count - 1]
-  last.units.after_picks(@after_strata(rng, count - 1), last.units.pick_count(last.records.size))
+  last.units.after_picks(
+    @after_strata(rng, count - 1),
+    last.units.pick_count_spec(last.records.size),
+  )
 }
 
-spec fn Strata.first_unit(self, number: Int) -> Int {
+spec fn Strata.first_unit_spec(self, number: Int) -> Int {
   if number == 0 { 0 } else { @ends[number - 1] }
 }
 
@@ -128,14 +132,14 @@ spec fn Strata.owner(self, unit: Int) -> Int { @ends.find_where(end => unit < en
 // Some stratum's replicates don't count as equal among themselves.
 spec fn Strata.vary_within(self, replicates: [F64]) -> Bool {
   any number, end in @ends {
-    0 <= @first_unit(number) <= end <= replicates.size
-      and vary(replicates[@first_unit(number)..end])
+    0 <= @first_unit_spec(number) <= end <= replicates.size
+      and vary(replicates[@first_unit_spec(number)..end])
   }
 }
 
 spec fn Strata.deleted_by_hand(self, records: [T], unit: Int) -> [T] {
   number = @owner(unit)
-  @list[number].kept(records, unit - @first_unit(number), 0, records.size)
+  @list[number].kept(records, unit - @first_unit_spec(number), 0, records.size)
 }
 
 // The design's records from one position up to another, less those in one of the stratum's units.
@@ -143,13 +147,14 @@ spec fn Stratum.kept(self, records: [T], unit: Int, from: Int, to: Int) -> [T] {
   range_list(from, to).filter(at => not @is_in_unit(at, unit)).map(at => records[at])
 }
 
+// The position is in the design's list, and the unit is numbered within the stratum.
 spec fn Stratum.is_in_unit(self, position: Int, unit: Int) -> Bool {
   any at in 0..@positions.size {
-    @positions[at] == position and @units.is_in_unit(at, @positions.size, unit)
+    @positions[at] == position and @units.holds_spec(unit, at, @positions.size)
   }
 }
 
-spec fn Units.is_in_unit(self, position: Int, record_count: Int, unit: Int) -> Bool {
+spec fn Units.holds_spec(self, unit: Int, position: Int, record_count: Int) -> Bool {
   match self {
     :single(_) => position == unit
     :clustered(clusters, _) => clusters.labels.get(position) == unit

@@ -1,4 +1,7 @@
 // The terms in which the package's claims are written. None of this is run.
+//
+// A term named `x_spec` says what the code's `x` has to give. However alike they look, neither may
+// call the other, or one slip would change both the code and the claim that checks it.
 
 part of resample
 
@@ -47,7 +50,7 @@ pub spec fn Design.is_drawn_by(self, sample: [T], rng: random.Rng) -> Bool {
 // The generator once it has drawn one resample, and done nothing else.
 pub spec fn Design.after_draw(self, rng: random.Rng) -> random.Rng {
   match @strata {
-    none => @units.after_picks(rng, @units.pick_count(@records.size))
+    none => @units.after_picks(rng, @units.pick_count_spec(@records.size))
     some(strata) => strata.after_strata(rng, strata.list.size)
   }
 }
@@ -125,7 +128,7 @@ spec fn Units.is_made_of(self, records: [T], sample: [T], picks: [Int]) -> Bool 
 }
 
 // How many units a resample takes. That's enough overlapping blocks to cover the series.
-spec fn Units.pick_count(self, record_count: Int) -> Int {
+spec fn Units.pick_count_spec(self, record_count: Int) -> Int {
   match self {
     :single(_) => record_count
     :clustered(clusters, _) => clusters.members.size
@@ -135,7 +138,7 @@ spec fn Units.pick_count(self, record_count: Int) -> Int {
 
 // The units that a generator picks for its next resample.
 spec fn Units.next_picks(self, record_count: Int, rng: random.Rng) -> [Int] {
-  range_list(0, @pick_count(record_count)).map(done => @pick(@after_picks(rng, done)).0)
+  range_list(0, @pick_count_spec(record_count)).map(done => @pick(@after_picks(rng, done)).0)
 }
 
 // The generator once it has picked this many units, and done nothing else.

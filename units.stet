@@ -47,11 +47,11 @@ fn Units.draw(self, records: [T], edit rng: random.Rng) -> List<T> {
   }
 
   claim if @fit(records) {
-    identical(rng, @after_picks(old rng, @pick_count(records.size)))
+    identical(rng, @after_picks(old rng, @pick_count_spec(records.size)))
   }
 
   count = @count()
-  picks = List.filled_by(@per_resample(records.size), done => {
+  picks = List.filled_by(@pick_count(records.size), done => {
     invariant identical(rng, @after_picks(old rng, done))
 
     rng.below(count)
@@ -62,7 +62,7 @@ fn Units.draw(self, records: [T], edit rng: random.Rng) -> List<T> {
 }
 
 fn Units.gather(self, records: [T], picks: [Int]) -> List<T> {
-  proved require picks.size == @per_resample(records.size)
+  proved require picks.size == @pick_count(records.size)
   proved require every pick in picks { 0 <= pick < @count() }
   claim if @fit(records) { @is_made_of(records, result, picks) }
 
@@ -98,7 +98,8 @@ fn Units.leave_out_next(self, records: [T], unit: Int, edit rest: List<T>) {
   }
 }
 
-fn Units.per_resample(self, record_count: Int) -> Int {
+// How many units a resample takes.
+fn Units.pick_count(self, record_count: Int) -> Int {
   if self is :overlapping(shape) { record_count.ceil_div(shape.length) } else { @count() }
 }
 
