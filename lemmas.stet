@@ -39,17 +39,21 @@ proof fn drawn_once_per_pick(clusters: Clusters<Int>, records: [Int], picks: [In
 
   if picks.last() is some(last) {
     drawn_once_per_pick(clusters, records, picks[..picks.size - 1], record)
-    once_in_its_cluster(records, clusters.labels, last, record)
+    once_if_labeled(records, clusters.labels, last, record)
   }
 }
 
-proof fn once_in_its_cluster(records: [Int], labels: [Int], label: Int, record: Int) {
-  require records == range_list(0, records.size), labels.size <= records.size, record >= 0
+proof fn once_if_labeled(records: [Int], labels: [Int], label: Int, record: Int) {
+  require is_ascending(records), labels.size <= records.size
   claim with_label(records, labels, label).count_of(record)
-    == if record < labels.size and labels[record] == label { 1 } else { 0 }
+    == if any at in 0..labels.size { records[at] == record and labels[at] == label } {
+      1
+    } else {
+      0
+    }
 
   if labels.last() is some(last) {
-    once_in_its_cluster(records, labels[..labels.size - 1], label, record)
+    once_if_labeled(records, labels[..labels.size - 1], label, record)
     one_more_label(records, labels[..labels.size - 1], last, label)
   }
 }

@@ -262,21 +262,6 @@ spec fn Units.keep_together(self, a: T, b: T) -> Bool {
     and every group in clusters.members { group.count_of(a) == group.count_of(b) }
 }
 
-proof fn once_if_labeled(records: [Int], labels: [Int], label: Int, record: Int) {
-  require is_ascending(records), labels.size <= records.size
-  claim with_label(records, labels, label).count_of(record)
-    == if any at in 0..labels.size { records[at] == record and labels[at] == label } {
-      1
-    } else {
-      0
-    }
-
-  if labels.last() is some(last) {
-    once_if_labeled(records, labels[..labels.size - 1], label, record)
-    one_more_label(records, labels[..labels.size - 1], last, label)
-  }
-}
-
 proof fn together_in_each_stratum(strata: Strata<Int>, sample: [Int], count: Int, a: Int, b: Int) {
   decreases count
   require 0 <= count <= strata.list.size, strata.is_resample(sample, count)

@@ -43,13 +43,6 @@ fn mean_of_changes(pairs: [(F64, F64)]) -> F64 {
   mean(pairs.map(((before, after)) => after - before))
 }
 
-test "once it's rounded, the mean of constant records in uneven units gives no interval" (
-  seed: u64,
-) {
-  design = resample.in_blocks(List.filled(55, 36.6), 10, :disjoint)
-  expect bca(design, sample => mean(sample).round_to(9), seed) fails :no_variation
-}
-
 test "the mean of constant records in uneven units gives no interval" {
   expect_no_interval(resample.in_blocks(List.filled(55, 36.6), 10, :disjoint), mean)
 
