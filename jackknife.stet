@@ -76,8 +76,8 @@ pub fn Design.jackknife<T: Copy, E>(self, statistic: fn([T]) -> F64 fails E) -> 
   }
 
   Summary { standard_error, bias, acceleration, degrees_of_freedom } = match @strata {
-    none => Summary.of(replicates, estimate, @units.effective_count(@records.size))
-    some(strata) => Summary.within(strata, replicates, estimate)
+    none => Summary.without_strata(replicates, estimate, @units.effective_count(@records.size))
+    some(strata) => Summary.with_strata(replicates, estimate, strata)
   }
 
   Jackknife {
@@ -88,65 +88,5 @@ pub fn Design.jackknife<T: Copy, E>(self, statistic: fn([T]) -> F64 fails E) -> 
     degrees_of_freedom,
     replicates,
     layout: @layout(),
-  }
-}
-
-type Summary { standard_error: F64, bias: F64, acceleration: F64?, degrees_of_freedom: F64? }
-
-fn Summary.of(replicates: [F64], estimate: F64, units: F64) -> Summary {
-  // The replicates share most of their records, so they vary far less than new samples would.
-  inflation = units - 1.0
-
-  // Skewness has no scale, so that of mere rounding errors would be as large as a real one.
-  skewness = if ties.are_all_tied(replicates) { none } else { moments.skewness(replicates) }
-  Summary {
-    standard_error: moments.root_mean_square_deviation(replicates) * inflation.sqrt(),
-    bias: moments.mean_excess(replicates, estimate) * inflation,
-    acceleration: skewness.map(skew => -skew / (6.0 * units.sqrt())),
-    degrees_of_freedom: inflation,
-  }
-}
-
-// Each stratum's replicates are measured from their own mean, since no resample trades one
-// stratum's units for another's. For one stratum these would be the formulas above, but for
-// rounding.
-fn Summary.within<T: Copy>(strata: Strata<T>, replicates: [F64], estimate: F64) -> Summary {
-  require replicates.size == strata.first_unit(strata.list.size)
-  claim result.acceleration is none or (vary(replicates) and strata.vary_within(replicates))
-  claim (result.degrees_of_freedom is not none)
-    == (vary(replicates) and strata.vary_within(replicates))
-
-  groups = List.filled_by(
-    strata.list.size,
-    number => replicates[strata.first_unit(number)..strata.ends[number]],
-  )
-  prove every number, end in strata.ends {
-    0 <= strata.first_unit_spec(number) <= end <= replicates.size
-      and identical(groups[number], replicates[strata.first_unit_spec(number)..end])
-  }
-
-  (central, exponent) = moments.of_groups(groups)
-  counts = strata.list.map(stratum => stratum.units.effective_count(stratum.records.size))
-
-  var inflation = math.ExactSum.new(), variance = math.ExactSum.new()
-  var squares = math.ExactSum.new(), cubes = math.ExactSum.new(), welch_divisor = 0.0
-  for number, k in counts {
-    inflation.add(k - 1.0)
-    variance.add_product(k - 1.0, central[number].square)
-    squares.add_product((k - 1.0).powi(2) / k, central[number].square)
-    cubes.add_product((k - 1.0).powi(3) / k.powi(2), central[number].cube)
-    welch_divisor += (k - 1.0) * central[number].square.powi(2)  // It's w² / (k - 1).
-  }
-
-  // The first test implies the second, and is only here because that isn't proved of floats.
-  is_flat = ties.are_all_tied(replicates) or groups.all(group => ties.are_all_tied(group))
-  prove is_flat or any number in 0..groups.size { vary(groups[number]) }
-  scaled_variance = variance.value()
-  Summary {
-    standard_error: scaled_variance.sqrt().ldexp(exponent),
-    // A stratum counts by its k. In moving blocks, its share of the replicates is another number.
-    bias: moments.weighted_excess(groups, counts, estimate) * inflation.value(),
-    acceleration: if is_flat { none } else { -cubes.value() / (6.0 * squares.value().pow(1.5)) },
-    degrees_of_freedom: if is_flat { none } else { scaled_variance.powi(2) / welch_divisor },
   }
 }

@@ -28,7 +28,7 @@ import ./quantiles { Ascending }
 import ./student
 import ./ties
 
-part design, units, strata, bootstrap, jackknife, intervals, matching
+part design, units, strata, bootstrap, jackknife, jackknife_formulas, intervals, matching
 part terms, strata_terms, interval_terms, lemmas, strata_lemmas
 
 // Why the data can't give an answer. Two values of a statistic count as equal, or tie, if they

@@ -103,7 +103,8 @@ fn Units.pick_count(self, record_count: Int) -> Int {
   if self is :overlapping(shape) { record_count.ceil_div(shape.length) } else { @count() }
 }
 
-// How many units would cover the records once. That's fewer than there are, if they overlap.
+// How many units would cover the records once. That's fewer than there are, if they overlap. The
+// jackknife's formulas call it k.
 fn Units.effective_count(self, record_count: Int) -> F64 {
   if self is :overlapping(shape) { F64(record_count) / F64(shape.length) } else { F64(@count()) }
 }
