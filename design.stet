@@ -5,13 +5,25 @@ part of resample
 // A copy of the records, and the units in which they're resampled.
 pub type Design<T: Copy> {
   pub readonly records: List<T>,
-  // The units without strata. Any strata have units of this kind, which are used instead.
-  units: Units<T>,
+  kind: DesignKind,
+  // The units of all the records, without strata. A design with strata only keeps them to go back
+  // to, if it's later given just one stratum.
+  plain_units: Units<T>,
   // There are never fewer than two, so that one stratum gives exactly what none give.
   strata: Strata<T>? = none,
 }
-  claim @unit_count() >= 2 and @units.fit(@records)
+  claim @unit_count() >= 2 and @plain_units.fit(@records)
+  claim @kind.gives(@records.size, @plain_units)
   claim if @strata is some(strata) { strata.divide(@records) }
+
+// How the user asked for the records to be divided into units. Each stratum is divided in this way.
+type DesignKind =
+  | singly
+  // It holds the number of each record's cluster.
+  | by_cluster(Frozen<List<Int>>)
+  | in_blocks(BlockRule)
+
+type BlockRule { length: Int, kind: BlockKind } where length >= 1
 
 pub type BlockKind =
   // A block starts at every record, and may wrap around to the first. All records count equally.
@@ -27,7 +39,7 @@ pub fn singly<T: Copy>(records: [T]) -> Design<T> fails Problem {
   claim if succeeds { identical(result.records, records) and result.is_single() }
 
   if records.size < 2 { fail :too_few_units(records.size) }
-  Design { records: copy records, units: :single(records.size) }
+  Design { records: copy records, kind: :singly, plain_units: :single(records.size) }
 }
 
 // For two lists that are matched by position, such as readings before and after a treatment. Each
@@ -56,7 +68,7 @@ pub fn by_cluster<T: Copy, K: Key + Copy>(records: [T], key: fn(T) -> K) -> Desi
     identical(result.records, records) and result.groups_by(records.map(key))
   }
 
-  by_keys(records, records.map(key), none)
+  by_keys(records, records.map(key))
 }
 
 // For a series in which neighbors resemble each other, such as latencies in the order in which they
@@ -79,33 +91,36 @@ pub fn in_blocks<T: Copy>(series: [T], length: Int, kind: BlockKind = :circular)
   // A longer block would make every resample much like the series, and intervals far too narrow.
   if not (1 <= length <= series.size / 2) { fail :block_length_out_of_range }
 
-  count = match kind {
-    :circular => series.size
-    :moving => series.size - length + 1
-    :disjoint => return by_keys(series, List.filled_by(series.size, at => at / length), length)
+  plain_units: Units<T> = match kind {
+    :circular => :overlapping(Blocks { length, count: series.size })
+    :moving => :overlapping(Blocks { length, count: series.size - length + 1 })
+    :disjoint => :clustered(Clusters.of(series, List.filled_by(series.size, at => at / length)))
   }
 
-  Design { records: copy series, units: :overlapping(Blocks { length, count }) }
+  Design { records: copy series, kind: :in_blocks(BlockRule { length, kind }), plain_units }
 }
 
-fn by_keys<T: Copy, K: Key + Copy>(records: [T], keys: [K], block_length: Int?) -> Design<T>
-    fails Problem {
-  require records.size == keys.size, (block_length else 1) >= 1
+fn by_keys<T: Copy, K: Key + Copy>(records: [T], keys: [K]) -> Design<T> fails Problem {
+  require records.size == keys.size
   claim succeeds == any key in keys { key != keys[0] }
   claim if succeeds {
     identical(result.records, records) and result.groups_by(keys)
   }
 
-  claim if succeeds { result.units is :clustered(_, kept) and kept == block_length }
+  claim if succeeds { result.kind is :by_cluster(_) }
 
   clusters = Clusters.of(records, keys)
   if clusters.members.size < 2 { fail :too_few_units(clusters.members.size) }
-  Design { records: copy records, units: :clustered(clusters, block_length) }
+  Design {
+    records: copy records,
+    kind: :by_cluster(clusters.labels),
+    plain_units: :clustered(clusters),
+  }
 }
 
 // The number of different units that can be drawn or left out.
 pub fn Design.unit_count(self) -> Int {
-  if @strata is some(strata) { strata.first_unit(strata.list.size) } else { @units.count() }
+  if @strata is some(strata) { strata.first_unit(strata.list.size) } else { @plain_units.count() }
 }
 
 // Returns one resample, whose units are drawn with replacement. With strata, it's a resample of
@@ -115,7 +130,11 @@ pub fn Design.draw(self, edit rng: random.Rng) -> List<T> {
   claim @is_drawn_by(result, old rng)
   claim identical(rng, @after_draw(old rng))
 
-  if @strata is some(strata) { strata.draw(edit rng) } else { @units.draw(@records, edit rng) }
+  if @strata is some(strata) {
+    strata.draw(edit rng)
+  } else {
+    @plain_units.draw(@records, edit rng)
+  }
 }
 
 // Returns the records that aren't in a unit, in their original order. Units count from 0.
@@ -126,7 +145,7 @@ pub fn Design.without(self, unit: Int) -> List<T> {
   if @strata is some(strata) {
     strata.without(@records, unit)
   } else {
-    @units.without(@records, unit)
+    @plain_units.without(@records, unit)
   }
 }
 
@@ -141,7 +160,7 @@ fn Design.leave_out_next(self, unit: Int, edit rest: List<T>) {
   if @strata is some(strata) {
     strata.leave_out_next(@records, unit, edit rest)
   } else {
-    @units.leave_out_next(@records, unit, edit rest)
+    @plain_units.leave_out_next(@records, unit, edit rest)
   }
 }
 

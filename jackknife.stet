@@ -46,7 +46,7 @@ pub fn Design.jackknife<T: Copy, E>(self, statistic: fn([T]) -> F64 fails E) -> 
   claim if succeeds {
     match @strata {
       none => result.degrees_of_freedom is some(degrees)
-        and identical(degrees, @units.effective_count(@records.size) - 1.0)
+        and identical(degrees, @plain_units.effective_count(@records.size) - 1.0)
       some(strata) => (result.degrees_of_freedom is not none)
         == (vary(result.replicates) and strata.vary_within(result.replicates))
     }
@@ -76,7 +76,8 @@ pub fn Design.jackknife<T: Copy, E>(self, statistic: fn([T]) -> F64 fails E) -> 
   }
 
   Summary { standard_error, bias, acceleration, degrees_of_freedom } = match @strata {
-    none => Summary.without_strata(replicates, estimate, @units.effective_count(@records.size))
+    none =>
+      Summary.without_strata(replicates, estimate, @plain_units.effective_count(@records.size))
     some(strata) => Summary.with_strata(replicates, estimate, strata)
   }
 

@@ -17,9 +17,9 @@ internal proof fn drawn_equally_often(
   require 0 <= a < keys.size, 0 <= b < keys.size, keys[a] == keys[b]
   claim sample.count_of(a) == sample.count_of(b)
 
-  if design.units is :clustered(clusters, _) {
+  if design.plain_units is :clustered(clusters) {
     prove every picks: List<Int> {
-      if design.units.is_made_of(design.records, sample, picks) {
+      if design.plain_units.is_made_of(design.records, sample, picks) {
         sample.count_of(a) == sample.count_of(b)
       }
     } by {

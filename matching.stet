@@ -19,7 +19,7 @@ type Grouping =
   | labeled(Frozen<List<Int>>)
 
 fn Design.layout(self) -> Layout {
-  strata = @strata else return :whole(@units.division(@records.size))
+  strata = @strata else return :whole(@plain_units.division(@records.size))
   :stratified(
     strata.labels,
     strata.list.map(stratum => stratum.units.division(stratum.records.size)),
@@ -29,8 +29,8 @@ fn Design.layout(self) -> Layout {
 fn Units.division(self, record_count: Int) -> Division {
   grouping: Grouping = match self {
     :single(_) => :runs(1)
-    :clustered(clusters, _) if clusters.members.size == record_count => :runs(1)
-    :clustered(clusters, _) => :labeled(clusters.labels)
+    :clustered(clusters) if clusters.members.size == record_count => :runs(1)
+    :clustered(clusters) => :labeled(clusters.labels)
     :overlapping(shape) => :runs(shape.length)
   }
 

@@ -48,7 +48,7 @@ pub fn Design.within_strata<T: Copy, K: Key + Copy>(take self, key: fn(T) -> K) 
   }
 
   prove every at in 0..keys.size {
-    (old self).has_enough(keys, at) == @are_enough(groups.members[groups.labels[at]])
+    (old self).has_enough(keys, at) == @kind.accepts(groups.members[groups.labels[at]])
   } by {
     filter_same(
       range_list(0, keys.size),
@@ -64,7 +64,7 @@ pub fn Design.within_strata<T: Copy, K: Key + Copy>(take self, key: fn(T) -> K) 
   }
 
   if groups.members.size == 1 { return Design { ..self, strata: none } }
-  if @units is :clustered(clusters, none) { check_nesting(clusters.labels, groups.labels) }
+  if @kind is :by_cluster(cluster_of) { check_nesting(cluster_of, groups.labels) }
 
   var list = List<Stratum<T>>(), ends = List<Int>(), end = 0
   for number, positions in groups.members {
@@ -77,13 +77,13 @@ pub fn Design.within_strata<T: Copy, K: Key + Copy>(take self, key: fn(T) -> K) 
     invariant every done, stratum in list {
       stratum.positions == positions_of(groups.labels, done)
         and identical(stratum.records, stratum.positions.map(at => @records[at]))
-        and @would_divide(stratum.positions, stratum.units)
-        and @are_enough(stratum.positions)
+        and @kind.would_divide(stratum.positions, stratum.units)
+        and @kind.accepts(stratum.positions)
     }
 
     prove positions == positions_of(groups.labels, number)
     proof positions_ascend(groups.labels, number)
-    Design { records, units, .. } = @alone(positions) catch _ {
+    Design { records, plain_units: units, .. } = @alone(positions) catch _ {
       prove not (old self).has_enough(keys, positions[0])
       fail :stratum_too_small(positions[0])
     }
@@ -123,18 +123,15 @@ fn check_nesting(cluster_of: [Int], stratum_of: [Int]) fails Problem {
 // can only fail because they're too few.
 fn Design.alone(self, positions: [Int]) -> Design<T> fails Problem {
   require positions.all(position => 0 <= position < @records.size)
-  claim succeeds == @are_enough(positions)
+  claim succeeds == @kind.accepts(positions)
   claim if succeeds { identical(result.records, positions.map(at => @records[at])) }
-  claim if succeeds { @would_divide(positions, result.units) }
+  claim if succeeds { @kind.would_divide(positions, result.plain_units) }
 
   records = positions.map(position => @records[position])
-  match @units {
-    :single(_) => singly(records)
-    :clustered(clusters, none) => by_keys(records, positions.map(at => clusters.labels[at]), none)
-    :clustered(_, some(length)) => in_blocks(records, length, :disjoint)
-    :overlapping(shape) if shape.count == @records.size =>
-      in_blocks(records, shape.length, :circular)
-    :overlapping(shape) => in_blocks(records, shape.length, :moving)
+  match @kind {
+    :singly => singly(records)
+    :by_cluster(cluster_of) => by_keys(records, positions.map(at => cluster_of[at]))
+    :in_blocks(rule) => in_blocks(records, rule.length, rule.kind)
   }
 }
 

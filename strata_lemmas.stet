@@ -135,7 +135,7 @@ internal proof fn stratum_keeps_its_size(
   require design.records == range_list(0, keys.size),
     design.has_strata(keys),
     design.is_resample(sample)
-  require design.units is :single(_), design.divides_strata_like(design), 0 <= member < keys.size
+  require design.kind is :singly, design.divides_strata_like(design), 0 <= member < keys.size
   claim sample.count(drawn => keys.get(drawn) == keys[member])
     == keys.count(key => key == keys[member])
 
@@ -208,7 +208,7 @@ internal proof fn cluster_has_one_key(
   b: Int,
 ) {
   require design.groups_by(names), keys.size == names.size, 0 <= a < keys.size, 0 <= b < keys.size
-  claim if design.units is :clustered(_, none) and names[a] == names[b] and keys[a] != keys[b] {
+  claim if design.kind is :by_cluster(_) and names[a] == names[b] and keys[a] != keys[b] {
     design.splits_a_cluster(keys) and not every key in keys { key == keys[0] }
   }
 }
@@ -224,7 +224,7 @@ internal proof fn drawn_equally_often_in_strata(
 ) {
   require plain.records == range_list(0, keys.size),
     plain.groups_by(keys),
-    plain.units is :clustered(_, none)
+    plain.kind is :by_cluster(_)
   require design.records == plain.records,
     design.divides_strata_like(plain),
     design.is_resample(sample)
@@ -241,7 +241,7 @@ internal proof fn drawn_equally_often_in_strata(
           and range_list(0, strata.labels.size)[b] == b
       }
 
-      if stratum.units is :clustered(clusters, _) {
+      if stratum.units is :clustered(clusters) {
         prove every cluster, group in clusters.members {
           group.count_of(a) == group.count_of(b)
         } by {
@@ -258,7 +258,7 @@ internal proof fn drawn_equally_often_in_strata(
 }
 
 spec fn Units.keep_together(self, a: T, b: T) -> Bool {
-  self is :clustered(clusters, _)
+  self is :clustered(clusters)
     and every group in clusters.members { group.count_of(a) == group.count_of(b) }
 }
 
@@ -268,7 +268,7 @@ proof fn together_in_each_stratum(strata: Strata<Int>, sample: [Int], count: Int
   require every stratum in strata.list { stratum.units.keep_together(a, b) }
   claim sample.count_of(a) == sample.count_of(b)
 
-  if count > 0 and strata.list[count - 1].units is :clustered(clusters, _) {
+  if count > 0 and strata.list[count - 1].units is :clustered(clusters) {
     last = strata.list[count - 1]
     prove every cut in 0..=sample.size {
       if strata.is_resample(sample[..cut], count - 1)

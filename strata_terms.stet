@@ -16,53 +16,48 @@ pub spec fn Design.share_a_stratum(self, a: Int, b: Int) -> Bool {
 
 // The same records in the same units, with no strata.
 pub spec fn Design.is_unstratified(self, other: Design<T>) -> Bool {
-  @strata is none and identical(@records, other.records) and identical(@units, other.units)
+  @strata is none
+    and identical(@records, other.records)
+    and identical(@kind, other.kind)
+    and identical(@plain_units, other.plain_units)
 }
 
 // Each stratum has the units that its records would have alone, in a design of the other's kind.
 pub spec fn Design.divides_strata_like(self, other: Design<T>) -> Bool {
   if @strata is some(strata) {
-    every stratum in strata.list { other.would_divide(stratum.positions, stratum.units) }
+    every stratum in strata.list { other.kind.would_divide(stratum.positions, stratum.units) }
   } else {
-    identical(@units, other.units)
+    identical(@plain_units, other.plain_units)
   }
 }
 
 // These are the units that the records at some positions would have if they were the only ones.
-spec fn Design.would_divide(self, positions: [Int], units: Units<T>) -> Bool {
-  size = positions.size
-  match @units {
-    :single(_) => units is :single(_)
-    :clustered(whole, none) => units.group_by(positions.map(at => whole.labels[at]))
-    :clustered(_, some(length)) => units.group_by(range_list(0, size).map(at => at / length))
-    :overlapping(whole) => units is :overlapping(shape)
-      and shape.length == whole.length
-      and shape.count == if whole.count == @records.size { size } else { size - whole.length + 1 }
+spec fn DesignKind.would_divide<T: Copy>(self, positions: [Int], units: Units<T>) -> Bool {
+  match self {
+    :singly => units is :single(_)
+    :by_cluster(cluster_of) => units.group_by(positions.map(at => cluster_of[at]))
+    :in_blocks(rule) => rule.would_cut(positions.size, units)
   }
 }
 
 // Some cluster has two records whose keys differ.
 pub spec fn Design.splits_a_cluster<T: Copy, K: Exact + Equal>(self, keys: [K]) -> Bool {
-  @units is :clustered(clusters, none) and any a in 0..keys.size {
-    any b in 0..keys.size {
-      clusters.labels[a] == clusters.labels[b] and keys[a] != keys[b]
-    }
+  @kind is :by_cluster(cluster_of) and any a in 0..keys.size {
+    any b in 0..keys.size { cluster_of[a] == cluster_of[b] and keys[a] != keys[b] }
   }
 }
 
 // The records that have the same key as the one at a position make two units, or two whole blocks.
 pub spec fn Design.has_enough<T: Copy, K: Exact + Equal>(self, keys: [K], position: Int) -> Bool {
-  @are_enough(range_list(0, keys.size).filter(at => keys[at] == keys[position]))
+  @kind.accepts(range_list(0, keys.size).filter(at => keys[at] == keys[position]))
 }
 
-spec fn Design.are_enough(self, positions: [Int]) -> Bool {
-  match @units {
-    :single(_) => positions.size >= 2
-    :clustered(whole, none) => any at in positions {
-      whole.labels[at] != whole.labels[positions[0]]
-    }
-    :clustered(_, some(length)) => positions.size >= 2 * length
-    :overlapping(shape) => positions.size >= 2 * shape.length
+// The records at these positions are enough for a design of this kind.
+spec fn DesignKind.accepts(self, positions: [Int]) -> Bool {
+  match self {
+    :singly => positions.size >= 2
+    :by_cluster(cluster_of) => any at in positions { cluster_of[at] != cluster_of[positions[0]] }
+    :in_blocks(rule) => positions.size >= 2 * rule.length
   }
 }
 
@@ -157,7 +152,7 @@ spec fn Stratum.is_in_unit(self, position: Int, unit: Int) -> Bool {
 spec fn Units.holds_spec(self, unit: Int, position: Int, record_count: Int) -> Bool {
   match self {
     :single(_) => position == unit
-    :clustered(clusters, _) => clusters.labels.get(position) == unit
+    :clustered(clusters) => clusters.labels.get(position) == unit
     :overlapping(shape) => blocks.is_in_block(position, record_count, shape.length, unit)
   }
 }

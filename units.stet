@@ -6,8 +6,9 @@ part of resample
 type Units<T: Copy> =
   // Each of this many records is a unit.
   | single(Int)
-  // Disjoint blocks are clusters that have a length, by which any strata are cut anew.
-  | clustered(Clusters<T>, Int?)
+  // The user's clusters, or disjoint blocks, which are drawn and left out in the same way.
+  | clustered(Clusters<T>)
+  // Circular or moving blocks.
   | overlapping(Blocks)
 
 // A block of `length` records starts at each of the first `count` positions.
@@ -16,7 +17,7 @@ type Blocks { length: Int, count: Int }
 fn Units.count(self) -> Int {
   match self {
     :single(count) => count
-    :clustered(clusters, _) => clusters.members.size
+    :clustered(clusters) => clusters.members.size
     :overlapping(shape) => shape.count
   }
 }
@@ -25,7 +26,7 @@ fn Units.count(self) -> Int {
 fn Units.run_length(self) -> Int? {
   match self {
     :single(_) => 1
-    :clustered(_, _) => none
+    :clustered(_) => none
     :overlapping(shape) => shape.length
   }
 }
@@ -34,7 +35,7 @@ fn Units.run_length(self) -> Int? {
 fn Units.holds(self, unit: Int, position: Int, record_count: Int) -> Bool {
   match self {
     :single(_) => position == unit
-    :clustered(clusters, _) => clusters.labels[position] == unit
+    :clustered(clusters) => clusters.labels[position] == unit
     :overlapping(shape) =>
       unit <= position < unit + shape.length or position + record_count < unit + shape.length
   }
@@ -68,7 +69,7 @@ fn Units.gather(self, records: [T], picks: [Int]) -> List<T> {
 
   match self {
     :single(_) => picks.map(pick => records[pick])
-    :clustered(clusters, _) => clusters.gather(picks)
+    :clustered(clusters) => clusters.gather(picks)
     :overlapping(shape) => blocks.gather(records, shape.length, picks)
   }
 }
@@ -78,7 +79,7 @@ fn Units.without(self, records: [T], unit: Int) -> List<T> {
 
   match self {
     :single(_) => blocks.without(records, 1, unit)
-    :clustered(clusters, _) => clusters.without(records, unit)
+    :clustered(clusters) => clusters.without(records, unit)
     :overlapping(shape) => blocks.without(records, shape.length, unit)
   }
 }
@@ -93,7 +94,7 @@ fn Units.leave_out_next(self, records: [T], unit: Int, edit rest: List<T>) {
 
   match self {
     :single(_) => blocks.slide(records, 1, unit, edit rest)
-    :clustered(_, _) => rest = @without(records, unit)
+    :clustered(_) => rest = @without(records, unit)
     :overlapping(shape) => blocks.slide(records, shape.length, unit, edit rest)
   }
 }
