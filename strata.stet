@@ -22,6 +22,14 @@ type Strata<T: Copy> {
 type Stratum<T: Copy> { positions: List<Int>, records: List<T>, units: Units<T> }
   claim @units.fit(@records) and @positions.size == @records.size and is_ascending(@positions)
 
+// The positions of some records, in the groups that are to become strata. `labels` has the number
+// of each position's group.
+type Partition { labels: Frozen<List<Int>>, groups: List<List<Int>> }
+  claim every label in @labels { 0 <= label < @groups.size }
+  claim every number, positions in @groups {
+    positions == positions_of(@labels, number) and positions.size > 0
+  }
+
 // For a study that fixed its groups' sizes in advance, such as a trial's arms. Records with equal
 // keys make one stratum, and needn't be next to each other. Each stratum is divided into this
 // design's kind of units, and is resampled, as if its records were the only ones. These strata
@@ -42,58 +50,28 @@ pub fn Design.within_strata<T: Copy, K: Key + Copy>(take self, key: fn(T) -> K) 
         and every at in 0..keys.size { (old self).has_enough(keys, at) })
   }
 
-  groups = Clusters.of(List.filled_by(@records.size, position => position), @records.map(key))
-  prove every number, positions in groups.members {
-    positions == positions_of(groups.labels, number) and positions.size > 0
-  }
+  partition = Partition.of(@records.map(key))
+  if partition.groups.size == 1 { return Design { ..self, strata: none } }
+  if @kind is :by_cluster(cluster_of) { check_nesting(cluster_of, partition.labels) }
+  Design { ..self, strata: @build_strata(partition) }
+}
 
-  prove every at in 0..keys.size {
-    (old self).has_enough(keys, at) == @kind.accepts(groups.members[groups.labels[at]])
-  } by {
-    filter_same(
-      range_list(0, keys.size),
-      other => keys[other] == keys[at],
-      other => groups.labels[other] == groups.labels[at],
-    )
-  }
-
-  prove (groups.members.size == 1) == every each_key in keys { each_key == keys[0] } by {
-    prove if groups.members.size >= 2 {
-      groups.labels[groups.members[0][0]] == 0 and groups.labels[groups.members[1][0]] == 1
+// Groups the positions whose keys are equal.
+fn Partition.of<K: Key + Copy>(keys: [K]) -> Partition {
+  require keys.size > 0
+  claim result.labels.size == keys.size
+  claim every a in 0..keys.size {
+    every b in 0..keys.size {
+      (result.labels[a] == result.labels[b]) == (keys[a] == keys[b])
     }
   }
 
-  if groups.members.size == 1 { return Design { ..self, strata: none } }
-  if @kind is :by_cluster(cluster_of) { check_nesting(cluster_of, groups.labels) }
+  claim every at, label in result.labels { result.groups[label] == with_same_key(keys, at) }
+  claim (result.groups.size == 1) == every key in keys { key == keys[0] }
 
-  var list = List<Stratum<T>>(), ends = List<Int>(), end = 0
-  for number, positions in groups.members {
-    invariant list.size == number and ends.size == number
-    invariant end == (if number == 0 { 0 } else { ends[number - 1] }) and end >= 0
-    invariant every done, last in ends {
-      last >= 2 and last == (if done == 0 { 0 } else { ends[done - 1] }) + list[done].units.count()
-    }
-
-    invariant every done, stratum in list {
-      stratum.positions == positions_of(groups.labels, done)
-        and identical(stratum.records, stratum.positions.map(at => @records[at]))
-        and @kind.would_divide(stratum.positions, stratum.units)
-        and @kind.accepts(stratum.positions)
-    }
-
-    prove positions == positions_of(groups.labels, number)
-    proof positions_ascend(groups.labels, number)
-    Design { records, plain_units: units, .. } = @alone(positions) catch _ {
-      prove not (old self).has_enough(keys, positions[0])
-      fail :stratum_too_small(positions[0])
-    }
-
-    end += units.count()
-    ends.push(end)
-    list.push(Stratum { positions, records, units })
-  }
-
-  Design { ..self, strata: Strata { labels: groups.labels, list, ends } }
+  clusters = Clusters.of(List.filled_by(keys.size, position => position), keys)
+  proof groups_follow_keys(clusters, keys)
+  Partition { labels: clusters.labels, groups: clusters.members }
 }
 
 // A cluster in two strata couldn't be drawn whole without changing what one of them gets.
@@ -119,6 +97,41 @@ fn check_nesting(cluster_of: [Int], stratum_of: [Int]) fails Problem {
   }
 }
 
+// Makes a stratum of each group of positions, and refuses the first that's too small.
+fn Design.build_strata(self, partition: Partition) -> Strata<T> fails Problem {
+  require partition.groups.size >= 2, partition.labels.size == @records.size
+  claim succeeds == every label in partition.labels { @kind.accepts(partition.groups[label]) }
+  claim if succeeds {
+    identical(result.labels, partition.labels) and result.divide(@records)
+  }
+
+  claim if succeeds {
+    every stratum in result.list { @kind.would_divide(stratum.positions, stratum.units) }
+  }
+
+  var list = List<Stratum<T>>()
+  for number, positions in partition.groups {
+    invariant list.size == number
+    invariant every done, stratum in list {
+      stratum.positions == positions_of(partition.labels, done)
+        and identical(stratum.records, stratum.positions.map(at => @records[at]))
+        and @kind.would_divide(stratum.positions, stratum.units)
+        and @kind.accepts(stratum.positions)
+    }
+
+    proof positions_ascend(partition.labels, number)
+    Design { records, plain_units, .. } = @alone(positions) catch _ {
+      prove partition.labels[positions[0]] == number
+      fail :stratum_too_small(positions[0])
+    }
+
+    list.push(Stratum { positions, records, units: plain_units })
+  }
+
+  ends = unit_ends(list)
+  Strata { labels: partition.labels, list, ends }
+}
+
 // Returns the design that the records at these positions would have if they were the only ones. It
 // can only fail because they're too few.
 fn Design.alone(self, positions: [Int]) -> Design<T> fails Problem {
@@ -133,6 +146,29 @@ fn Design.alone(self, positions: [Int]) -> Design<T> fails Problem {
     :by_cluster(cluster_of) => by_keys(records, positions.map(at => cluster_of[at]))
     :in_blocks(rule) => in_blocks(records, rule.length, rule.kind)
   }
+}
+
+// Returns the running total of the strata's units, which is where each one's numbers end.
+fn unit_ends<T: Copy>(list: [Stratum<T>]) -> List<Int> {
+  claim result.size == list.size
+  claim every number, end in result {
+    end >= 2
+      and end == (if number == 0 { 0 } else { result[number - 1] }) + list[number].units.count()
+  }
+
+  var ends = List<Int>(), end = 0
+  for number, stratum in list {
+    invariant ends.size == number
+    invariant end == (if number == 0 { 0 } else { ends[number - 1] }) and end >= 0
+    invariant every done, last in ends {
+      last >= 2 and last == (if done == 0 { 0 } else { ends[done - 1] }) + list[done].units.count()
+    }
+
+    end += stratum.units.count()
+    ends.push(end)
+  }
+
+  ends
 }
 
 // The number of a stratum's first unit.

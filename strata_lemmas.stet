@@ -7,6 +7,36 @@ proof fn positions_ascend(labels: [Int], label: Int) {
   claim every at in positions_of(labels, label) { 0 <= at < labels.size and labels[at] == label }
 }
 
+// Positions that were grouped by their keys are each with all the others of the same key.
+proof fn groups_follow_keys<K: Exact + Equal>(clusters: Clusters<Int>, keys: [K]) {
+  require keys.size > 0, clusters.divides(range_list(0, keys.size))
+  require every a in 0..keys.size {
+    every b in 0..keys.size {
+      (clusters.labels[a] == clusters.labels[b]) == (keys[a] == keys[b])
+    }
+  }
+
+  claim every number, positions in clusters.members {
+    positions == positions_of(clusters.labels, number)
+  }
+
+  claim every at, label in clusters.labels {
+    clusters.members[label] == with_same_key(keys, at)
+  } by {
+    filter_same(
+      range_list(0, keys.size),
+      other => keys[other] == keys[at],
+      other => clusters.labels[other] == label,
+    )
+  }
+
+  claim (clusters.members.size == 1) == every key in keys { key == keys[0] } by {
+    prove if clusters.members.size >= 2 {
+      clusters.labels[clusters.members[0][0]] == 0 and clusters.labels[clusters.members[1][0]] == 1
+    }
+  }
+}
+
 proof fn kept_join<T: Copy>(
   stratum: Stratum<T>,
   records: [T],

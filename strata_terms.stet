@@ -49,7 +49,11 @@ pub spec fn Design.splits_a_cluster<T: Copy, K: Exact + Equal>(self, keys: [K]) 
 
 // The records that have the same key as the one at a position make two units, or two whole blocks.
 pub spec fn Design.has_enough<T: Copy, K: Exact + Equal>(self, keys: [K], position: Int) -> Bool {
-  @kind.accepts(range_list(0, keys.size).filter(at => keys[at] == keys[position]))
+  @kind.accepts(with_same_key(keys, position))
+}
+
+spec fn with_same_key<K: Exact + Equal>(keys: [K], position: Int) -> [Int] {
+  range_list(0, keys.size).filter(at => keys[at] == keys[position])
 }
 
 // The records at these positions are enough for a design of this kind.
