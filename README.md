@@ -1,8 +1,12 @@
 # resample
 
-Estimates how much a statistic would vary if its data were collected again, by the bootstrap and the jackknife. You bring records of any type, a function from a sample to a number, and a random generator. You get standard errors, and percentile, bias-corrected and t confidence intervals.
+This package estimates how much a statistic would vary if its data were collected again. You bring records of any type, a function from a sample to a number, and a random generator. You get standard errors and confidence intervals.
 
-Add it to a program with `stet add FOLDER stats/resample`, where FOLDER is this one.
+It has two methods. The *bootstrap* recomputes your statistic on many *resamples*, which it draws from your records at random, with replacement. The *jackknife* recomputes it with each part of your records left out in turn. Each recomputed value is a *replicate*, and the statistic of your original records is the *estimate*.
+
+## Get an interval
+
+Add the package to a program with `stet add FOLDER stats/resample`, where FOLDER is this one. Then make a design, which says how your records were collected, run its bootstrap, and ask for an interval. This program finds a 95% interval for the mean stay of patients who are grouped by hospital. If it's your src/main.stet, `stet run src/main.stet` prints the numbers in its comments.
 
 ```stet
 import random
@@ -21,6 +25,8 @@ fn main() {
   design = resample.by_cluster(patients, patient => patient.hospital)
   var rng = random.new(2027)  // The same seed gives the same results.
   bootstrap = design.bootstrap(mean_stay, edit rng)
+
+  // This interval is corrected for bias and skew. The next section compares it with the others.
   interval = bootstrap.bca_interval(design.jackknife(mean_stay), 0.95)
 
   Console.print("mean {bootstrap.estimate.to_fixed(1)}")  // 10.5
@@ -29,52 +35,49 @@ fn main() {
 }
 ```
 
-demo/main.stet also has latencies in blocks, and matched pairs.
+demo/main.stet also has latencies in blocks, and matched pairs. Read the [warnings](#warnings) before you rely on an interval, since most of what they describe isn't refused.
+
+## Choose an interval
+
+There are four kinds of interval. The first three come from the bootstrap, and need many *units*, which are the records or groups of records that are drawn together, such as the hospitals above.
+
+- The **percentile** interval leaves an equal share of the replicates beyond each end. It's the simplest, and it corrects for nothing.
+- Efron's **bias-corrected (BC)** interval moves those ends to allow for replicates that fall more often on one side of the estimate than on the other.
+- Efron's **bias-corrected and accelerated (BCa)** interval corrects for skew as well. It measures that by the jackknife's *acceleration*, so it needs a jackknife of the same design and statistic.
+- The **t** interval is the estimate minus and plus Student's t times the jackknife's standard error. It needs no bootstrap and no random numbers.
+
+If you have many units and a smooth statistic, such as a mean or a ratio, use BCa. If your statistic isn't smooth, as a median isn't, use the percentile or the BC interval, which need no jackknife. If you have few units, use [the t interval](#the-t-interval).
+
+| Call | Evaluates the statistic | Gives |
+|-|-|-|
+| `design.bootstrap(statistic, edit rng, replicates: 10_000)` | Once per replicate, and once more | `estimate`, `standard_error`, `bias`, `replicates` |
+| `design.jackknife(statistic)` | Once per unit, and once more | The same, `acceleration` and `degrees_of_freedom` |
+| `bootstrap.percentile_interval(0.95)` | Never | The percentile interval, as `low` and `high` |
+| `bootstrap.bias_corrected_interval(0.95)` | Never | The BC interval |
+| `bootstrap.bca_interval(jackknife, 0.95)` | Never | The BCa interval |
+| `jackknife.t_interval(0.95)` | Never | The t interval |
+| `design.draw(edit rng)`, `design.without(unit)` | Never | One sample, for a loop of your own |
+
+The numbers shown are the defaults.
 
 ## Choose a design
 
-A design says which records make one *unit*, to be drawn or left out together.
+A design says which records make one unit, to be drawn or left out together.
 
 | Your records | Design | A unit |
 |-|-|-|
 | Are independent | `singly(records)` | One record |
 | Are two lists, matched by position | `in_pairs(first, second)` | One pair. The statistic gets a list of tuples |
-| Come in groups | `by_cluster(records, key)` | All the records with one key |
+| Come in groups, or *clusters* | `by_cluster(records, key)` | All the records with one key |
 | Are a series, and neighbors are alike | `in_blocks(series, length)` | `length` consecutive records |
 
-**With clusters, don't group by the cluster's key in your statistic.** A resample can hold a hospital twice, and a statistic that groups patients by hospital, such as the mean of the hospitals' means, takes the two for one. Its bootstrap error and intervals are then too small. The package can't see how you group, so nothing is refused. Make each hospital one record instead:
-
-```stet
-import random
-import stats/resample
-
-data Hospital { outcomes: List<F64> }
-
-fn mean(values: [F64]) -> F64 { values.sum() / F64(values.size) }
-
-fn mean_of_means(hospitals: [Hospital]) -> F64 {
-  mean(hospitals.map(hospital => mean(hospital.outcomes)))
-}
-
-fn main() {
-  // These are made up: 20 hospitals, with ten outcomes each.
-  hospitals = List.filled_by(20, i => Hospital { outcomes: List.filled(10, F64(i)) })
-
-  var rng = random.new(2027)
-  bootstrap = resample.singly(hospitals).bootstrap(mean_of_means, edit rng)
-
-  // With `by_cluster` and a statistic that groups the patients, this would be 1.01.
-  Console.print("standard error {bootstrap.standard_error.to_fixed(2)}")  // 1.30
-}
-```
+Clusters are numbered in the order in which their keys first appear.
 
 Blocks are `:circular` unless you pass another kind: one starts at each record, and may wrap around to the first. `:moving` blocks start only where they fit. With both, a resample's last block is cut short to keep the series' size. `:disjoint` blocks don't overlap, and are treated as clusters, so a short last one makes the size vary. A block of any kind may hold at most half of the series.
 
-Records near the ends are in fewer `:moving` blocks, and that shows up as `bias`, even for a mean. So use circular blocks if you want `bias`, BC or BCa.
+### Resample within strata
 
-## Resample within strata
-
-If your study fixed its groups' sizes in advance, as with a trial's arms or a load test's runs, add `.within_strata(key)` to any design. Records with equal keys make one stratum, and needn't be adjacent. Your statistic still gets one list of your own records.
+If your study fixed its groups' sizes in advance, as with a trial's arms or a load test's runs, add `.within_strata(key)` to any design. Records with equal keys make one *stratum*, and needn't be adjacent. Your statistic still gets one list of your own records.
 
 ```stet
 import random
@@ -111,15 +114,9 @@ Each stratum is divided into units as if its records were the only ones. So a bl
 
 One stratum is the same as none. A second `within_strata` replaces the first, so to combine two keys, use a tuple.
 
-There are three limits:
+## The t interval
 
-- Few units in a stratum make the bootstrap's intervals too narrow. With five hospitals in each arm, 95% intervals held the truth in 89% of simulated trials. Use the jackknife's t interval there, but only if your statistic [gives each stratum a fixed weight](#give-small-strata-fixed-weights).
-- The jackknife assumes that your statistic gives each stratum a fixed weight, as a difference of means does. If it pools small strata, as a mean of all the records does, the jackknife's standard error is too small.
-- Where strata differ in size, the jackknife's `bias` is only rough.
-
-## With few units, use the t interval
-
-With few units, the bootstrap's intervals are too narrow. In 1,000 simulated studies of five hospitals, the 95% percentile interval for a mean held the truth in 84%, and the jackknife's t interval in 94%. It needs no bootstrap or random numbers. It works in every design, but with small strata, your statistic has to [give each stratum a fixed weight](#give-small-strata-fixed-weights).
+This interval is for studies with few units, and works in every design. With small strata, your statistic has to [give each stratum a fixed weight](#give-small-strata-fixed-weights).
 
 ```stet
 import stats/resample
@@ -141,14 +138,62 @@ Its ends are the estimate minus and plus Student's t times the standard error, a
 
 Without strata, there are k - 1 degrees of freedom, where k is the number of units, or for circular and moving blocks, the series' size over the block's length. With strata they're Welch's, and there are none if each stratum's replicates count as equal. They needn't be whole, and are never rounded. So the mean of single records gets the textbook's t interval, and a difference of means between two strata of them gets Welch's.
 
-There are two limits:
+## Warnings
 
-- It's symmetric, so it ignores skew, and can include impossible values, such as a negative variance.
-- It's only as good as the jackknife's standard error. That's unreliable for a median, and too small for a statistic that pools small strata.
+Coverage is approximate: a 95% interval doesn't always hold the truth in 95% of studies. These are the cases in which it's known to be far off, or a result can mislead. Each share is of simulated studies, at a confidence of 95%.
+
+### Few units
+
+- With few units, the bootstrap's intervals are too narrow. For the mean of five hospitals, the percentile interval held the truth in 84%, and the t interval in 94%.
+- Few units in a stratum make them too narrow as well. With five hospitals in each arm, they held the truth in 89%. Use the t interval there, but only if your statistic [gives each stratum a fixed weight](#give-small-strata-fixed-weights).
+- The t interval is symmetric, so it ignores skew, and can include impossible values, such as a negative variance.
+
+### Some kinds of statistic
+
+- The jackknife, and so BCa and the t interval, is unreliable for a statistic that isn't smooth, such as a median.
+- An interval can have no width even though the replicates vary. If nearly every resample of some ratings has the median 3, it runs from 3 to 3.
+- Resampling moves records. So a statistic that picks them by position, such as the mean of the last 50, can get a wrong interval. That's only refused, as `one_sided`, if every replicate is on one side of the estimate. Pick records by a field of their own instead.
+
+### Blocks
+
+- Any interval tends to be too narrow if blocks are shorter than the correlation lasts or are much of the series.
+
+### The `bias` field
+
+- Records near the ends of a series are in fewer `:moving` blocks, and that shows up as `bias`, even for a mean. So use circular blocks if you want `bias`, BC or BCa.
+- Where strata differ in size, the jackknife's `bias` is only rough.
+
+### Don't group by the cluster's key in your statistic
+
+A resample can hold a hospital twice, and a statistic that groups patients by hospital, such as the mean of the hospitals' means, takes the two for one. Its bootstrap error and intervals are then too small. The package can't see how you group, so nothing is refused. Make each hospital one record instead:
+
+```stet
+import random
+import stats/resample
+
+data Hospital { outcomes: List<F64> }
+
+fn mean(values: [F64]) -> F64 { values.sum() / F64(values.size) }
+
+fn mean_of_means(hospitals: [Hospital]) -> F64 {
+  mean(hospitals.map(hospital => mean(hospital.outcomes)))
+}
+
+fn main() {
+  // These are made up: 20 hospitals, with ten outcomes each.
+  hospitals = List.filled_by(20, i => Hospital { outcomes: List.filled(10, F64(i)) })
+
+  var rng = random.new(2027)
+  bootstrap = resample.singly(hospitals).bootstrap(mean_of_means, edit rng)
+
+  // With `by_cluster` and a statistic that groups the patients, this would be 1.01.
+  Console.print("standard error {bootstrap.standard_error.to_fixed(2)}")  // 1.30
+}
+```
 
 ### Give small strata fixed weights
 
-In the mean of all the records, a stratum loses weight when one of its units is left out. With 20 strata of two records, that mean's 95% t interval held the truth in 76% of simulated studies, which is worse than the percentile interval's 83%. With fixed weights, the t interval held it in 97%.
+The jackknife assumes that your statistic gives each stratum a fixed weight, as a difference of means does. In the mean of all the records, a stratum loses weight when one of its units is left out. If such a statistic pools small strata, the jackknife's standard error is too small, and so is the t interval. With 20 strata of two records, that mean's t interval held the truth in 76%, which is worse than the percentile interval's 83%. With fixed weights, the t interval held it in 97%.
 
 So weight each stratum's mean by its share of the original records, and not of the sample. The estimate is the same.
 
@@ -190,32 +235,16 @@ fn main() {
 }
 ```
 
-## Get results
+### Rounding errors
 
-| Call | Evaluates the statistic | Gives |
-|-|-|-|
-| `design.bootstrap(statistic, edit rng, replicates: 10_000)` | Once per replicate, and once more | `estimate`, `standard_error`, `bias`, `replicates` |
-| `design.jackknife(statistic)` | Once per unit, and once more | The same, `acceleration` and `degrees_of_freedom` |
-| `bootstrap.percentile_interval(0.95)` | Never | `low` and `high` |
-| `bootstrap.bias_corrected_interval(0.95)` | Never | Efron's BC interval |
-| `bootstrap.bca_interval(jackknife, 0.95)` | Never | Efron's BCa interval, which corrects for skew too |
-| `jackknife.t_interval(0.95)` | Never | The t interval, for few units. Small strata need fixed weights |
-| `design.draw(edit rng)`, `design.without(unit)` | Never | One sample, for a loop of your own |
+No rule can always tell rounding from real variation, and the package's [limit of 1e-12](#values-that-count-as-equal) can be wrong in two ways.
 
-The numbers shown are the defaults. Records are copied into each sample, so if yours are large or can't be copied, resample their positions.
-
-Resampling moves records. So a statistic that picks them by position, such as the mean of the last 50, can get a wrong interval, and that isn't always refused. `one_sided` only catches it if every replicate is on one side of the estimate. Pick records by a field of their own instead.
-
-Coverage is approximate. The bootstrap's intervals tend to be too narrow if there are few units, and any interval does if blocks are shorter than the correlation lasts or are much of the series. The jackknife, and so BCa and the t interval, is unreliable for a statistic that isn't smooth, such as a median. An interval can have no width even though the replicates vary: if nearly every resample of some ratings has the median 3, it runs from 3 to 3.
+- If your statistic's errors are larger than the limit, as when its exact value is 0, they can hide ties, which shifts BC and BCa intervals, and can give constant records an interval. Have it round off its last digits, as in `change.round_to(9)`.
+- If your statistic really varies by less than the limit, it gets no interval. Take its constant part off first.
 
 ## Values that count as equal
 
 Two values of a statistic count as equal if they differ by at most 1e-12 times the larger of their two absolute values. A bootstrap's replicate that counts as equal to the estimate is a tie. Replicates that all count as equal give no interval, and a jackknife's give no acceleration. With strata, there's no acceleration and no t interval if each stratum's count as equal among themselves. Nothing is rounded, and you can't change the limit.
-
-No rule can always tell rounding from real variation:
-
-- If your statistic's errors are larger than that, as when its exact value is 0, have it round off its last digits, as in `change.round_to(9)`. Otherwise they can hide ties, which shifts BC and BCa intervals, and can give constant records an interval.
-- If it really varies by less than that, take its constant part off first.
 
 ## When there's no answer
 
@@ -223,7 +252,7 @@ A call fails with a `resample.Problem`, which prints as a sentence. A statistic'
 
 | Problem | Cause |
 |-|-|
-| `too_few_units`, `unmatched_pairs`, `block_length_out_of_range` | Fewer than two units, lists of different sizes, or a block that's empty or more than half of the series |
+| `too_few_units`, `unmatched_pairs`, `block_length_out_of_range` | There are fewer than two units, the lists differ in size, or a block is empty or more than half of the series |
 | `cluster_in_two_strata` | A cluster has records in two strata. It gives the position, from 0, of the first record whose stratum differs from that of its cluster's first record |
 | `stratum_too_small` | A stratum has fewer than two units, or doesn't hold two whole blocks. It gives the position of the first such stratum's first record |
 | `estimate_not_finite`, `replicate_not_finite` | The statistic gave a NaN or an infinity. To leave such resamples out, pass `if_not_finite: :skip` to `bootstrap`, and check its `skipped` count |
@@ -238,7 +267,9 @@ A call fails with a `resample.Problem`, which prints as a sentence. A statistic'
 
 ## What's proved
 
-Of designs and resamples, without strata:
+The compiler has proved the following for every input, within [the limits below](#where-the-proofs-stop). Anything else is [only tested](#whats-only-tested).
+
+These hold for designs and resamples without strata:
 
 - Two records share a cluster exactly when their keys are equal. A resample is made of whole clusters, as many as the original has.
 - Each pair that's drawn is one of your pairs.
@@ -246,7 +277,7 @@ Of designs and resamples, without strata:
 - A resample's units are the generator's next picks, in order, and it takes nothing else from the generator.
 - A design is refused exactly if it has fewer than two units, its two lists differ in size, or a block is empty or more than half of the series.
 
-Of strata:
+These hold for strata:
 
 - Two records share a stratum exactly when their keys are equal. Each stratum has the units that its records would have alone, so no unit mixes strata.
 - A resample is a resample of each stratum in turn, with as many units as that stratum would get alone, and it takes the same random numbers as those separate draws. So a stratum of single records keeps its size, and a cluster is still drawn whole.
@@ -255,7 +286,7 @@ Of strata:
 
 For disjoint blocks, it's only tested that each stratum is cut into blocks of its own, and that it's refused only for holding fewer than two whole ones.
 
-Of the bootstrap and the jackknife, with or without strata:
+These hold for the bootstrap and the jackknife, with or without strata:
 
 - The same records and an equal generator give the same percentile, BC or BCa interval to the last bit, or the same refusal.
 - The bootstrap gives the statistic nothing but your records and such resamples. Its replicates are the statistic of its draws, in order, less any that it skips for not being finite.
@@ -264,7 +295,7 @@ Of the bootstrap and the jackknife, with or without strata:
 - A bootstrap or jackknife that succeeds has evaluated the statistic once per replicate, counting any that were skipped, and once more.
 - If the statistic can't fail, they're refused exactly when it gives a value that isn't finite and isn't skipped, or a bootstrap has fewer than two replicates.
 
-Of the bootstrap's three kinds of interval:
+These hold for the percentile, BC and BCa intervals:
 
 - The ends are finite and in order, and neither is beyond the replicates. The call never panics.
 - An end whose rank is a whole number is exactly that replicate, and any other lies between the two sorted replicates on either side of its rank. The rank is (B + 1) p, worked out in F64 and rounded to nine decimal places, where B counts the replicates that weren't skipped, and p comes from the confidence or from Efron's formula.
@@ -274,7 +305,7 @@ Of the bootstrap's three kinds of interval:
 - In BC and BCa, a tie counts as half below the estimate. Which side of it the tie really falls on makes no difference to the bias correction.
 - BCa refuses a jackknife that divides your records into other units or other strata than the bootstrap did.
 
-Of the t interval:
+These hold for the t interval:
 
 - Its ends are the estimate minus and plus the standard error times the package's t, for that confidence and the jackknife's degrees of freedom. That this t is Student's is only tested.
 - The ends are finite, which is checked on every call. They're in order, with the estimate between them, given that the standard error isn't negative. The call never panics.
@@ -283,14 +314,16 @@ Of the t interval:
 
 ### Where the proofs stop
 
-- They're checked for the record types in proved.stet, the demo and the benchmark, and for a statistic whose answer depends only on its sample.
+- The proofs are checked for the record types in proved.stet, the demo and the benchmark, and for a statistic whose answer depends only on its sample.
 - Only the intervals are proved never to panic. Elsewhere, indexes and sizes are checked at run time, as is the unit that you pass to `without`.
-- They only see the calls of your statistic that go through one small helper. That it calls the statistic just once, and that nothing else calls it, is only tested.
+- The proofs only see the calls of your statistic that go through one small helper. That it calls the statistic just once, and that nothing else calls it, is only tested.
 - They take Stet's own generator, sort and rounding as given. That `rng.below` picks evenly is its promise, and that a seed's results are the same in the next version is only tested.
 - The claims about Efron's formula use the package's normal distribution and the jackknife's acceleration, which are only tested.
 - BCa compares the positions in each unit, and can't compare records or statistics. So it accepts the jackknife of other records or another statistic, if the estimate happens to be exactly the same.
 
 ### What's only tested
+
+The following are tested, but not proved:
 
 - The formulas for standard errors, bias, acceleration and degrees of freedom, and that they all use the same k.
 - That those formulas never give a NaN, and that no standard error is negative.
@@ -302,10 +335,12 @@ Of the t interval:
 - That clusters and strata are numbered in the order in which their keys first appear.
 - That BCa accepts the same units from another kind of design, such as blocks of one for single records, and the same strata under other keys.
 - Which Problem a design, a bootstrap or a jackknife fails with, the position that it gives, each Problem's sentence, and the defaults.
-- Coverage.
+- How often an interval holds the truth.
 
 The tests compare with formulas worked by hand, with every possible resample of a short series, with a textbook's example, with values of t that were worked out to 40 digits, and with the truth in simulated studies.
 
 ## Speed
 
 On one core, with a mean as the statistic, 1,000 resamples of a million numbers take about 6 s singly, and 1 s in clusters or blocks. A jackknife of 100,000 numbers takes 0.5 s, and its time grows with the square of the size. Clusters and disjoint blocks are slower if they're many, since the other records are copied for each one. Single records take about as long in strata, and a resample's time grows with its records, however many strata there are. A design with strata keeps another copy of the records, and its jackknife copies them once for each stratum. Only one sample is in memory at a time. bench/main.stet measures these.
+
+Records are copied into each sample, so if yours are large or can't be copied, resample their positions.
