@@ -156,10 +156,12 @@ Coverage is approximate: a 95% interval doesn't always hold the truth in 95% of 
 
 ### Blocks
 
-- Any interval tends to be too narrow if blocks are shorter than the correlation lasts or are much of the series.
+- Any interval tends to be too narrow if blocks are shorter than the correlation lasts.
+- If blocks are much of the series, the bootstrap's intervals tend to be too narrow, but the t interval can be too wide. For the mean of 100 independent records in circular blocks of 33, it held the truth in 99%.
 
 ### The `bias` field
 
+- The jackknife's `bias` isn't always safe to subtract. It's wrong for a statistic that grows with the number of records, such as a total. The total of 2, 4, 4, 5 and 10 is 25, and its `bias` is -20, so subtracting that would nearly double it.
 - Records near the ends of a series are in fewer `:moving` blocks, and that shows up as `bias`, even for a mean. So use circular blocks if you want `bias`, BC or BCa.
 - Where strata differ in size, the jackknife's `bias` is only rough.
 
@@ -239,7 +241,7 @@ fn main() {
 
 No rule can always tell rounding from real variation, and the package's [limit of 1e-12](#values-that-count-as-equal) can be wrong in two ways.
 
-- If your statistic's errors are larger than the limit, as when its exact value is 0, they can hide ties, which shifts BC and BCa intervals, and can give constant records an interval. Have it round off its last digits, as in `change.round_to(9)`.
+- If your statistic's errors are larger than the limit, as when its exact value is 0, they can hide ties, which shifts BC and BCa intervals, and can give constant records an interval. Have it round off its last digits with `round_to`, at a place that suits its scale. The rounding has to be far finer than the differences between replicates, which are tiny in a large jackknife. So `round_to(9)` suits a change in a share of 30 patients, but for the mean of 50,000 records from 1e-5 to 7e-5, it makes the jackknife's standard error 24% too large.
 - If your statistic really varies by less than the limit, it gets no interval. Take its constant part off first.
 
 ## Values that count as equal

@@ -88,7 +88,8 @@ pub fn in_blocks<T: Copy>(series: [T], length: Int, kind: BlockKind = :circular)
 
   if series.size < 2 { fail :too_few_units(series.size) }
 
-  // A longer block would make every resample much like the series, and intervals far too narrow.
+  // A longer block would make every resample much like the series, and the bootstrap's intervals
+  // far too narrow.
   if not (1 <= length <= series.size / 2) { fail :block_length_out_of_range }
 
   plain_units: Units<T> = match kind {

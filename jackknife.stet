@@ -8,9 +8,10 @@ pub type Jackknife {
   // The statistic without each unit, in the order of the units.
   pub readonly replicates: List<F64>,
   pub readonly standard_error: F64,
-  // How far the estimate tends to be above the truth. Subtract it to correct the estimate, unless
-  // the blocks are `:moving`. It then also reflects that records near the ends are in fewer blocks.
-  // It's only rough where strata differ in size.
+  // How far the estimate tends to be above the truth, for a statistic that doesn't grow with the
+  // number of records. It's wrong for a total, which subtracting it would nearly double. In
+  // `:moving` blocks it also reflects that records near the ends are in fewer blocks, and it's only
+  // rough where strata differ in size.
   pub readonly bias: F64,
   // BCa's measure of how fast the standard error changes with the true value. It's none if the
   // replicates all count as equal, or with strata, if each stratum's do.

@@ -66,6 +66,20 @@ test "a correlated series can't be resampled singly" {
   expect coverage((edit rng) => resample.singly(correlated_series(edit rng))).all(is_far_too_low)
 }
 
+test "in very long blocks, a t interval is too wide, and a percentile interval too narrow" {
+  var rng = random.new(1), t_hits = 0, percentile_hits = 0
+  for _ in 0..1000 {
+    design = resample.in_blocks(List.filled_by(100, _ => rng.normal()), 33)
+    bootstrap = design.bootstrap(mean, edit rng, replicates: 199)
+    t_hits += Int(design.jackknife(mean).t_interval().contains(0.0))
+    percentile_hits += Int(bootstrap.percentile_interval().contains(0.0))
+  }
+
+  // By chance alone, these vary by about 3 and 12.
+  expect t_hits >= 980
+  expect 770 <= percentile_hits <= 850
+}
+
 // Ten hospitals with one patient each, and the arms as strata. The arms don't really differ.
 fn small_trial(edit rng: random.Rng) -> Design<Patient> {
   patients = List.filled_by(10, hospital => Patient { hospital, outcome: rng.normal() })
