@@ -146,11 +146,13 @@ Coverage is approximate: a 95% interval doesn't always hold the truth in 95% of 
 
 - With few units, the bootstrap's intervals are too narrow. For the mean of five hospitals, the percentile interval held the truth in 84%, and the t interval in 94%.
 - Few units in a stratum make them too narrow as well. With five hospitals in each arm, they held the truth in 89%. Use the t interval there, but only if your statistic [gives each stratum a fixed weight](#give-small-strata-fixed-weights).
+- Uneven clusters make the t interval too narrow. It held the mean of five clusters of 80, 5, 5, 5 and 5 records in 88%.
 - The t interval is symmetric, so it ignores skew, and can include impossible values, such as a negative variance.
 
 ### Some kinds of statistic
 
 - The jackknife, and so BCa and the t interval, is unreliable for a statistic that isn't smooth, such as a median.
+- The bootstrap is unreliable far out in a tail. The percentile interval held the 99th percentile of 100 records in 64%.
 - An interval can have no width even though the replicates vary. If nearly every resample of some ratings has the median 3, it runs from 3 to 3.
 - Resampling moves records. So a statistic that picks them by position, such as the mean of the last 50, can get a wrong interval. That's only refused, as `one_sided`, if every replicate is on one side of the estimate. Pick records by a field of their own instead.
 
@@ -158,6 +160,8 @@ Coverage is approximate: a 95% interval doesn't always hold the truth in 95% of 
 
 - Any interval tends to be too narrow if blocks are shorter than the correlation lasts.
 - If blocks are much of the series, the bootstrap's intervals tend to be too narrow, but the t interval can be too wide. For the mean of 100 independent records in circular blocks of 33, it held the truth in 99%.
+- Resampling blocks weakens the correlation itself. The percentile interval held an autocorrelation of 0.9, from 2,000 records in circular blocks of 50, in about 40%.
+- With strata, a short last `:disjoint` block lets the mix of strata vary, which took one overall mean's standard error from 0.03 to 1.86. Circular blocks or [fixed weights](#give-small-strata-fixed-weights) avoid that.
 
 ### The `bias` field
 

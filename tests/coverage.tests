@@ -3,7 +3,7 @@
 import random
 import resample { Design }
 import ./examples { Patient, arm_difference }
-import ./helpers { mean }
+import ./helpers { mean, split_means }
 
 const studies = 300
 
@@ -150,4 +150,25 @@ test "in 20 strata of two, a t interval only beats the percentile interval with 
   expect 725 <= pooled_hits <= 795
   expect 800 <= percentile_hits <= 860
   expect 930 <= weighted_hits <= 985
+}
+
+test "a short last disjoint block lets the mix of strata vary, unless their weights are fixed" {
+  // Blocks of 5 fit both strata exactly, and blocks of 7 fit neither.
+  (length, kind, pooled_error) = each(
+    (5, resample.BlockKind.disjoint, "0.03"),
+    (7, resample.BlockKind.disjoint, "1.86"),
+    (7, resample.BlockKind.circular, "0.02"),
+  )
+
+  records = List.filled_by(200, at => F64(if at < 180 { 10 + at % 3 } else { 500 + at % 7 }))
+  design = resample.in_blocks(records, length, kind).within_strata(record => record < 100.0)
+  var rng = random.new(2027)
+  expect design.bootstrap(mean, edit rng).standard_error.to_fixed(2) == pooled_error
+
+  weighted = design.bootstrap(sample => {
+    (low, high) = split_means(sample, 100.0)
+    0.9 * low + 0.1 * high
+  }, edit rng, replicates: 1000)
+
+  expect weighted.standard_error < 0.04
 }
