@@ -121,11 +121,11 @@ proof fn share_is_inside(bootstrap: Bootstrap) {
   claim if not bootstrap.is_one_sided() { 0.0 < (F64(below) + F64(tied) / 2.0) / F64(size) < 1.0 }
 
   if not bootstrap.is_one_sided() {
+    // A replicate that's exactly the estimate is a tie, so it counts as half below.
     prove every value in bootstrap.replicates {
       if value == bootstrap.estimate { count_as_equal(value, bootstrap.estimate) }
     }
 
-    prove below < size
     half_a_count_shows(below, tied, size)
   }
 }

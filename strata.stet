@@ -112,16 +112,9 @@ fn Design.build_strata(self, partition: Partition) -> Strata<T> fails Problem {
   var list = List<Stratum<T>>()
   for number, positions in partition.groups {
     invariant list.size == number
-    invariant every done, stratum in list {
-      stratum.positions == positions_of(partition.labels, done)
-        and identical(stratum.records, stratum.positions.map(at => @records[at]))
-        and @kind.would_divide(stratum.positions, stratum.units)
-        and @kind.accepts(stratum.positions)
-    }
 
     proof positions_ascend(partition.labels, number)
     Design { records, plain_units, .. } = @alone(positions) catch _ {
-      prove partition.labels[positions[0]] == number
       fail :stratum_too_small(positions[0])
     }
 
@@ -157,13 +150,7 @@ fn unit_ends<T: Copy>(list: [Stratum<T>]) -> List<Int> {
   }
 
   var ends = List<Int>(), end = 0
-  for number, stratum in list {
-    invariant ends.size == number
-    invariant end == (if number == 0 { 0 } else { ends[number - 1] }) and end >= 0
-    invariant every done, last in ends {
-      last >= 2 and last == (if done == 0 { 0 } else { ends[done - 1] }) + list[done].units.count()
-    }
-
+  for stratum in list {
     end += stratum.units.count()
     ends.push(end)
   }

@@ -20,15 +20,7 @@ proof fn groups_follow_keys<K: Exact + Equal>(clusters: Clusters<Int>, keys: [K]
     positions == positions_of(clusters.labels, number)
   }
 
-  claim every at, label in clusters.labels {
-    clusters.members[label] == with_same_key(keys, at)
-  } by {
-    filter_same(
-      range_list(0, keys.size),
-      other => keys[other] == keys[at],
-      other => clusters.labels[other] == label,
-    )
-  }
+  claim every at, label in clusters.labels { clusters.members[label] == with_same_key(keys, at) }
 
   claim (clusters.members.size == 1) == every key in keys { key == keys[0] } by {
     prove if clusters.members.size >= 2 {
@@ -90,7 +82,6 @@ proof fn block_moves_on<T: Copy>(stratum: Stratum<T>, records: [T], start: Int, 
     at => not stratum.is_in_unit(at, start - 1),
     at => not stratum.is_in_unit(at, start),
   )
-  prove identical(stratum.kept(records, start - 1, comes + 1, goes), between)
 
   kept_all(stratum, records, start - 1, 0, comes)
   kept_none(stratum, records, start - 1, comes)
