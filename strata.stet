@@ -97,8 +97,9 @@ fn check_nesting(cluster_of: [Int], stratum_of: [Int]) fails Problem {
   }
 }
 
-// Makes a stratum of each group of positions, and refuses the first that's too small.
-fn Design.build_strata(self, partition: Partition) -> Strata<T> fails Problem {
+// Makes a stratum of each group of positions, and refuses the first that's too small. It takes
+// the partition, since copying its groups would scatter the strata in memory and slow every draw.
+fn Design.build_strata(self, take partition: Partition) -> Strata<T> fails Problem {
   require partition.groups.size >= 2, partition.labels.size == @records.size
   claim succeeds == every label in partition.labels { @kind.accepts(partition.groups[label]) }
   claim if succeeds {
